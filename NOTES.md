@@ -1,0 +1,27 @@
+# Notes
+
+## Open questions about the spec
+- **What if a construction drawing is split, and a successor is still a draft?** Its holders can't
+  both be sent all the successors and be kept from a draft. The safer rule wins: they keep the old
+  sheet, are reported as waiting, and get all the successors together once each is a construction
+  drawing. Any holder waits in the same way for a successor that has no revision yet.
+- **What are "the fewest packets"?** A packet is taken to be what one recipient is handed. Each
+  recipient who needs anything gets one, with nothing in it that they don't need. Recipients share a
+  transmittal when their packets are the same. One transmittal of everything to everyone would be
+  fewer records, but would send people drawings that were never meant for them.
+- **What if the history sends an earlier revision after a later one,** such as draft C after
+  construction 2? The scheme decides, not the date: 2 stays current, and whoever has both holds 2.
+- **May a split sheet keep its number?** No. A split retires the number, and a history that lists a
+  sheet among its own successors is refused.
+- **Can a withdrawn or split sheet come back?** No. A new revision of one is refused, since a guess
+  either way would misinform its holders.
+
+## Rules that must always hold
+1. Revisions are ordered by the declared scheme, so ten follows nine.
+2. A construction drawing is never replaced by a draft.
+3. Anyone holding a sheet that was split is sent all of its successors, once each.
+4. Nobody is left with an outdated or withdrawn drawing, unless I'm told that they have to wait.
+5. Nobody is sent a drawing that they already have, that's outdated, or that replaces nothing of
+   theirs.
+6. Each recipient gets at most one packet, and equal packets share one transmittal.
+7. Once I add the new transmittals to the history, there's nothing more to send.
