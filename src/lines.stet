@@ -1,0 +1,23 @@
+// What the scheme and the history have in common: each is lines of words.
+import unicode
+
+// Something wrong with the input, in words for the person who has to mend it.
+pub data Mistake { message: Text }
+
+// Returns no words for a blank line or a comment. A comment takes a whole line, because a name such
+// as "Site office # 2" mustn't lose its end.
+pub fn words_of(line: [u8]) -> List<Str> {
+  text = line.utf8() else fail Mistake { message: "the line isn't UTF-8" }
+  if unicode.trim(text).starts_with("#") { return [] }
+  words = unicode.words(text)
+  if words.any(word => word.has_controls()) {
+    fail Mistake { message: "the line has a control character" }
+  }
+
+  words
+}
+
+expect words_of(" to\tSite\u{a0}office  # 2 ") == ["to", "Site", "office", "#", "2"]
+expect words_of("  # to Acme").is_empty()
+expect words_of([0xff]) fails Mistake { message: "the line isn't UTF-8" }
+expect words_of("to \u{1b}[2J") fails Mistake { message: "the line has a control character" }

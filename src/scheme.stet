@@ -1,0 +1,114 @@
+// The firm's revision scheme, which lists every revision from the earliest to the latest:
+//
+//     draft A..H J..N P..Z
+//     construction 0..99
+import ./lines { Mistake }
+import ./numbering { Numbered }
+import ./revisions { Revision, Stage }
+
+// Labels that follow one another. Numbers are kept as their two ends, so a range may be any size.
+type Series = single(Text) | numbers(first: Numbered, last: Int)
+
+pub type Scheme { series: List<(Stage, Series)> = [] }
+
+pub fn Scheme.new() -> Scheme { Scheme {} }
+
+pub fn Scheme.is_empty(self) -> Bool { @series.is_empty() }
+
+// Adds the revisions on one line of the scheme's file.
+pub fn Scheme.declare(edit self, words: [Str]) {
+  keyword = words.first() else return
+  stage = Stage.from_name(keyword)
+    else fail Mistake { message: "expected draft or construction, but found {keyword}" }
+  if words.size == 1 {
+    fail Mistake { message: "expected revisions after {keyword}" }
+  }
+
+  if stage == :draft and @series.last() is some((:construction, _)) {
+    fail Mistake { message: "drafts have to come before construction revisions" }
+  }
+
+  for word in words[1..] {
+    for series in read_series(word) { @add(stage, series) }
+  }
+}
+
+// Returns none if the scheme has no revision that's spelled just so.
+pub fn Scheme.revision(self, label: Str) -> Revision? {
+  for at, (stage, series) in @series {
+    if series.number_of(label) is some(number) { return Revision { stage, series: at, number } }
+  }
+
+  none
+}
+
+// The revision has to come from this scheme.
+pub fn Scheme.label(self, revision: Revision) -> Text {
+  match @series[revision.series].1 {
+    :single(label) => label
+    :numbers(first, _) => first.label_for(revision.number)
+  }
+}
+
+fn Scheme.add(edit self, stage: Stage, series: Series) {
+  for (_, earlier) in @series {
+    if shared_label(earlier, series) is some(label) {
+      fail Mistake { message: "revision {label} is declared twice" }
+    }
+  }
+
+  @series.push((stage, series))
+}
+
+// Reads one label, a range of letters such as A..H, or a range of numbers such as C01..C99.
+fn read_series(word: Str) -> List<Series> {
+  (from, some(to)) = word.cut_text("..") else return [:single(word)]
+  letter_range(from, to)
+    else number_range(from, to)
+    else fail Mistake { message: "{word} isn't a rising range such as A..H, 0..99 or C01..C99" }
+}
+
+fn letter_range(from: Str, to: Str) -> List<Series>? {
+  ([first], [last]) = (from.bytes, to.bytes) else return none
+  if not ('A' <= first <= last <= 'Z' or 'a' <= first <= last <= 'z') { return none }
+  var letters = List<Series>()
+  for letter in first..=last { letters.push(:single("{Char(letter)}")) }
+  letters
+}
+
+fn number_range(from: Str, to: Str) -> List<Series>? {
+  first = try Numbered.read(from)
+  last = (try Numbered.read(to)).number
+  if last < first.number or first.label_for(last) != to { return none }
+  some([:numbers(first, last)])
+}
+
+// Returns the label's number in this series, or none if it isn't in it.
+fn Series.number_of(self, label: Str) -> Int? {
+  match self {
+    :single(only) => if label == only { 0 } else { none }
+    :numbers(first, last) => {
+      number = try (try label.strip_prefix(first.prefix)).to_int()
+      if first.number <= number <= last and first.label_for(number) == label {
+        number
+      } else {
+        none
+      }
+    }
+  }
+}
+
+fn Series.last_label(self) -> Text {
+  match self {
+    :single(label) => label
+    :numbers(first, last) => first.label_for(last)
+  }
+}
+
+// If two series share any label, they share the last label of the one that ends first, since
+// padding only makes a difference to smaller numbers.
+fn shared_label(a: Series, b: Series) -> Text? {
+  if b.number_of(a.last_label()) is not none { return a.last_label() }
+  if a.number_of(b.last_label()) is not none { return b.last_label() }
+  none
+}
