@@ -1,6 +1,9 @@
 // Short ways to write values in tests.
+import ./history { History }
+import ./lines
 import ./register { Register, SheetId }
 import ./revisions { Revision }
+import ./scheme { Scheme }
 
 pub fn draft(number: Int) -> Revision { Revision { stage: :draft, series: 0, number } }
 
@@ -17,4 +20,20 @@ pub fn register_of(
   for (sheet, revision) in revisions { register.release(sheet, revision) }
   for (sheet, successors) in retirements { register.retire(sheet, successors) }
   register
+}
+
+pub const usual_scheme = "draft A..Z\nconstruction 0..99\n"
+
+pub fn scheme_of(text: Str) -> Scheme {
+  var scheme = Scheme.new()
+  for line in text.lines() { scheme.declare(lines.words_of(line)) }
+  scheme
+}
+
+// Replays records under the usual scheme. A semicolon ends a line too.
+pub fn history_of(text: Str) -> History {
+  var history = History.new(scheme_of(usual_scheme))
+  for line in text.replace(";", "\n").lines() { history.replay(lines.words_of(line)) }
+  history.end_transmittal()
+  history
 }

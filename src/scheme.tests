@@ -1,10 +1,4 @@
-import ./lines
-
-fn scheme_of(text: Str) -> Scheme {
-  var scheme = Scheme.new()
-  for line in text.lines() { scheme.declare(lines.words_of(line)) }
-  scheme
-}
+import ./fixtures { scheme_of }
 
 // Expects each label to be later than just those before it, and to be written back as it was.
 fn expect_order(text: Str, labels: Str) {

@@ -1,0 +1,153 @@
+// Replays the drafting room's records a line at a time. README.md describes their format.
+import time
+import ./holdings { Holdings }
+import ./lines { Mistake }
+import ./names { Names }
+import ./register { Refusal, Register, SheetId }
+import ./revisions { Revision }
+import ./scheme { Scheme }
+
+pub type History {
+  pub readonly scheme: Scheme,
+  pub readonly register: Register = Register.new(),
+  pub readonly sheets: Names = Names.new(),
+  pub readonly transmittals: Names = Names.new(),
+  pub readonly recipients: Names = Names.new(),
+  pub readonly holdings: List<Holdings> = [],  // One for each of `recipients`.
+  open: OpenTransmittal? = none,
+}
+
+// The transmittal whose lines are being read.
+type OpenTransmittal { number: Text, recipients: Set<Size> = Set(), listed: Set<SheetId> = Set() }
+
+table Keyword | form: Str {
+  transmittal | "transmittal NUMBER DATE [TITLE]"
+  to          | "to RECIPIENT"
+  sheet       | "sheet SHEET REVISION [TITLE]"
+  notice      | "notice SHEET [REASON]"
+  release     | "release SHEET REVISION [TITLE]"
+  split       | "split SHEET into SHEET..."
+  withdraw    | "withdraw SHEET"
+}
+
+pub fn History.new(take scheme: Scheme) -> History { History { scheme } }
+
+pub fn History.sheet_name(self, sheet: SheetId) -> Str { @sheets.spellings[Int(sheet)] }
+
+// After a failure the line may be half applied, so the history mustn't be used.
+pub fn History.replay(edit self, words: [Str]) {
+  first = words.first() else return
+  keyword = Keyword.from_name(first) else {
+    keywords = Keyword.all.map(known => known.name).join(", ")
+    fail Mistake { message: "expected one of {keywords}, but found {first}" }
+  }
+
+  if keyword is not (:to | :sheet | :notice) { @end_transmittal() }
+  @apply(keyword, words[1..]) catch Refusal(refusal) { fail Mistake { message: @explain(refusal) } }
+}
+
+// Call this at the end of each file too.
+pub fn History.end_transmittal(edit self) {
+  ended = @open.take() else return
+  if ended.listed.is_empty() {
+    fail Mistake { message: "transmittal {ended.number} ends with no sheets or notices" }
+  }
+}
+
+fn History.apply(edit self, keyword: Keyword, rest: [Str]) {
+  match (keyword, rest) {
+    (:transmittal, [number, date, ..]) => @begin_transmittal(number, date)
+    (:to, [_, ..]) => @add_recipient(rest.join(" "))
+    (:sheet, [name, label, ..]) => @send_sheet(name, label)
+    (:notice, [name, ..]) => @send_notice(name)
+    (:release, [name, label, ..]) => _ = @release(name, label)
+    (:split, [name, "into", _, ..]) => @retire(name, rest[2..])
+    (:withdraw, [name]) => @retire(name, [])
+    else => fail Mistake { message: "expected {keyword.form}" }
+  }
+}
+
+fn History.begin_transmittal(edit self, number: Str, date: Str) {
+  if time.Date.parse(date) is none {
+    fail Mistake { message: "expected a date as YYYY-MM-DD, but found {date}" }
+  }
+
+  if @transmittals.find(number) is not none {
+    fail Mistake { message: "transmittal {number} is logged twice" }
+  }
+
+  @transmittals.find_or_add(number)
+  @open = OpenTransmittal { number }
+}
+
+fn History.add_recipient(edit self, name: Str) {
+  edit open = @open else fail outside_transmittal()
+
+  // This is what a transmittal that has lost its header looks like.
+  if not open.listed.is_empty() {
+    fail Mistake { message: "recipients have to come before a transmittal's sheets and notices" }
+  }
+
+  open.recipients.add(@recipients.find_or_add(name))
+  @holdings.grow_to(@recipients.spellings.size, Holdings.new())
+}
+
+fn History.send_sheet(edit self, name: Str, label: Str) {
+  (sheet, revision) = @release(name, label)
+  for recipient in @enclose(sheet) { @holdings[recipient].receive(sheet, revision) }
+}
+
+fn History.send_notice(edit self, name: Str) {
+  sheet = @known_sheet(name)
+  if not @register.is_retired(sheet) {
+    fail Mistake { message: "there's a notice for {name}, but it hasn't been split or withdrawn" }
+  }
+
+  replacements = @register.replacements(sheet)
+  for recipient in @enclose(sheet) { @holdings[recipient].receive_notice(sheet, replacements) }
+}
+
+// Lists the sheet in the open transmittal, and returns who it goes to.
+fn History.enclose(edit self, sheet: SheetId) -> List<Size> {
+  edit open = @open else fail outside_transmittal()
+  if open.recipients.is_empty() {
+    fail Mistake { message: "transmittal {open.number} has no recipients" }
+  }
+
+  if open.listed.add(sheet) { return open.recipients.keys() }
+  fail Mistake { message: "{@sheet_name(sheet)} is listed twice in one transmittal" }
+}
+
+fn History.release(edit self, name: Str, label: Str) -> (SheetId, Revision) {
+  revision = @scheme.revision(label)
+    else fail Mistake { message: "revision {label} isn't in the scheme" }
+  sheet = SheetId(@sheets.find_or_add(name))
+  @register.release(sheet, revision)
+  (sheet, revision)
+}
+
+fn History.retire(edit self, name: Str, successor_names: [Str]) {
+  sheet = @known_sheet(name)
+  var successors = Set<SheetId>()
+  for successor in successor_names {
+    if not successors.add(SheetId(@sheets.find_or_add(successor))) {
+      fail Mistake { message: "{successor} is listed twice in one split" }
+    }
+  }
+
+  @register.retire(sheet, successors.into_list())
+}
+
+// A mistyped name has to be refused, or the sheet that was meant would stay in use.
+fn History.known_sheet(self, name: Str) -> SheetId {
+  SheetId(@sheets.find(name) else fail Mistake { message: "no earlier line has the sheet {name}" })
+}
+
+fn History.explain(self, refusal: Refusal) -> Text {
+  match refusal {
+    :already_retired(sheet) => "{@sheet_name(sheet)} has already been split or withdrawn"
+    :own_successor(sheet) => "{@sheet_name(sheet)} can't be its own successor: give it a new number"
+  }
+}
+
+fn outside_transmittal() -> Mistake { Mistake { message: "this line isn't in a transmittal" } }
