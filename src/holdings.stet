@@ -15,11 +15,18 @@ pub fn Holding.stage(self) -> Stage {
   }
 }
 
+pub fn Holding.is_behind(self, revision: Revision) -> Bool {
+  match self {
+    :drawing(held) => revision.is_later_than(held)
+    :promised(_) => true
+  }
+}
+
 pub fn Holdings.new() -> Holdings { Holdings {} }
 
 // Whether they have neither this revision of the sheet nor a later one.
 pub fn Holdings.lacks(self, sheet: SheetId, revision: Revision) -> Bool {
-  if @sheets.get(sheet) is some(:drawing(held)) { revision.is_later_than(held) } else { true }
+  if @sheets.get(sheet) is some(holding) { holding.is_behind(revision) } else { true }
 }
 
 // Whoever has been sent two revisions of a sheet works from the later one.
