@@ -1,0 +1,68 @@
+import ./fixtures { construction, draft, register_of }
+import ./revisions { Revision }
+
+fn holding(drawings: [(SheetId, Revision)]) -> Holdings {
+  var holdings = Holdings.new()
+  for (sheet, revision) in drawings { holdings.receive(sheet, revision) }
+  holdings
+}
+
+test "an outdated sheet is replaced, and one that they never had isn't sent" {
+  register = register_of([(1, construction(10)), (2, draft(1)), (3, draft(1))])
+  expect packet_for(register, holding([(1, each(construction(9), draft(20))), (2, draft(1))]))
+    == Packet { sheets: [1], notices: [] }
+}
+
+test "a draft that's released after a construction drawing isn't sent" {
+  register = register_of([(1, construction(0)), (1, draft(5))])
+  expect packet_for(register, holding([(1, construction(0))])).is_empty()
+}
+
+test "a withdrawn sheet gets a notice, and not its last revision" {
+  register = register_of([(1, construction(2))], [(1, [])])
+  expect packet_for(register, holding([(1, construction(1))]))
+    == Packet { sheets: [], notices: [1] }
+}
+
+test "a successor is sent once, however many sheets lead to it" {
+  register = register_of(
+    [(4, draft(2)), (5, draft(1)), (6, draft(1))],
+    [(1, [3, 4]), (2, [4, 5]), (3, [5, 6])],
+  )
+  expect packet_for(register, holding([(2, draft(1)), (1, draft(1)), (4, draft(1))]))
+    == Packet { sheets: [4, 5, 6], notices: [1, 2] }
+}
+
+test "a successor that they already have isn't sent again" {
+  register = register_of([(2, draft(1)), (3, draft(1))], [(1, [2, 3])])
+  expect packet_for(register, holding([(1, draft(1)), (2, draft(1))]))
+    == Packet { sheets: [3], notices: [1] }
+}
+
+test "a split construction drawing stays until every successor is for construction" {
+  var register = register_of([(2, construction(0))], [(1, [2, 3])])
+  builder = holding([(1, construction(1))])
+  reviewer = holding([(1, draft(1))])
+  whole_split = Packet { sheets: [2, 3], notices: [1] }
+  expect packet_for(register, builder).is_empty() and packet_for(register, reviewer).is_empty()
+
+  register.release(3, draft(1))
+  expect packet_for(register, builder).is_empty() and packet_for(register, reviewer) == whole_split
+
+  register.release(3, construction(0))
+  expect packet_for(register, builder) == whole_split
+}
+
+test "recipients with the same needs share a transmittal, and nobody is on two" {
+  register = register_of([(1, draft(3)), (2, draft(3))])
+  everyone = [
+    holding([(1, draft(1)), (2, draft(1))]),
+    holding([(1, draft(3))]),
+    holding([(1, draft(1)), (2, draft(3))]),
+    holding([(2, draft(2)), (1, draft(2))]),
+  ]
+  expect plan(register, everyone) == [
+    Transmittal { recipients: [0, 3], packet: Packet { sheets: [1, 2], notices: [] } },
+    Transmittal { recipients: [2], packet: Packet { sheets: [1], notices: [] } },
+  ]
+}
