@@ -2,14 +2,19 @@
 import cli
 import io
 import system
+import time
+import zone
 import ./history { History }
 import ./lines { Mistake }
+import ./packets
 import ./report
 import ./scheme { Scheme }
+import ./writing
 
-// Finds who holds an outdated drawing.
+// Finds who holds an outdated drawing, and writes the transmittals that bring them up to date.
 type Command =
-  | check(scheme: cli.File, history: HistoryFiles, Check)  // list the outdated drawings
+  | check(scheme: cli.File, history: HistoryFiles, Check)    // list the outdated drawings
+  | update(scheme: cli.File, history: HistoryFiles, Update)  // print the new transmittals
 
 type HistoryFiles = List<cli.File> where it.size > 0
 
@@ -17,8 +22,13 @@ data Check {
   all: Bool,  // list the current drawings too
 }
 
+data Update {
+  date: time.Date?,  // date them YYYY-MM-DD instead of today
+}
+
 Command is cli.Cli
 Check is cli.Cli
+Update is cli.Cli
 
 table Outcome | exit_code: u8 {
   up_to_date  | 0
@@ -75,9 +85,26 @@ fn check(history: History, options: Check) -> Outcome {
   if found.all(finding => finding.standing is :current) { :up_to_date } else { :outstanding }
 }
 
+fn today() -> time.Date {
+  local = zone.local(system.time_zone()) catch e { fail bad_input("give --date, since {e}") }
+  local.to_local(Clock.now()).date
+}
+
+// Only the transmittals go to standard output, so that it can be added to the history.
+fn update(history: History, options: Update) -> Outcome {
+  planned = packets.plan(history.register, history.holdings)
+  print(writing.transmittals(history, planned, options.date else today()))
+
+  waiting = report.findings(history, standing => standing is :waiting(_))
+  if waiting.is_empty() { return :up_to_date }
+  io.print_error("These can't be replaced yet:\n{report.table_of(history, waiting).trim_end()}")
+  :outstanding
+}
+
 fn run(command: Command) -> Outcome {
   match command {
     :check(scheme, history, options) => check(read_history(scheme, history), options)
+    :update(scheme, history, options) => update(read_history(scheme, history), options)
   }
 }
 

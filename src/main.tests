@@ -1,5 +1,6 @@
 // These tests run the real main on a simulated machine.
 import tasks
+import time
 import server/scenarios { CommandResult, run_command, start_command, write_file }
 import ./fixtures { history_of }
 
@@ -64,6 +65,69 @@ test "check lists the successors that a notice went without" with scenarios {
     write_history("transmittal T1 2026-01-05; to Ann; sheet S1 2; split S1 into S2 S3 S4")
     write_file("more", "release S2 0\nrelease S3 A\ntransmittal T2 2026-01-06\nto Ann\nnotice S1")
     expect run_command("check scheme history more") == CommandResult { exit_code: 1, stdout }
+  })
+}
+
+test "update writes the example's transmittals, and has no more once they're logged"
+    with scenarios {
+  stdout = """
+
+    transmittal T-0044 2026-11-02 Replacements and withdrawals
+    to City Planning
+    sheet A-101 10
+    sheet A-102a 0
+    sheet A-102b 0
+    notice A-102 replaced by A-102a, A-102b
+
+    transmittal T-0045 2026-11-02 Replacements and withdrawals
+    to Acme Builders
+    to Site Office
+    sheet A-101 10
+    sheet A-102a 0
+    sheet A-102b 0
+    notice A-102 replaced by A-102a, A-102b
+    notice A-105 withdrawn
+
+    """
+  stderr = """
+    These can't be replaced yet:
+    RECIPIENT       SHEET  HOLDS  STATUS
+    Northern Steel  S-201  2      waiting for S-203 (still a draft)
+
+    """
+  with_tool(() => {
+    expect run_command("update scheme history --date 2026-11-02")
+      == CommandResult { exit_code: 1, stdout, stderr }
+    write_file("history", concat([example_history.trim_end(), stdout]))
+    expect run_command("update scheme history") == CommandResult { exit_code: 1, stderr }
+  })
+}
+
+test "update sends a split that was waiting, once its last successor is approved" with scenarios {
+  with_tool(() => {
+    write_file("sent", run_command("update scheme history").stdout + "release S-203 0\n")
+    stdout = """
+
+      transmittal T-0046 2026-12-01 Replacements and withdrawals
+      to Northern Steel
+      sheet S-202 0
+      sheet S-203 0
+      notice S-201 replaced by S-202, S-203
+
+      """
+    expect run_command("update scheme history sent --date 2026-12-01") == CommandResult { stdout }
+  })
+}
+
+test "transmittals are dated today in the user's time zone" with scenarios {
+  with_tool(() => {
+    for (setting, offset) in [("EAST-12", 12h), ("WEST12", -12h)] {
+      expect run_command("TZ={setting} update scheme history").stdout
+        .starts_with("\ntransmittal T-0044 {time.date(Clock.now() + offset)} ")
+    }
+
+    expect run_command("TZ=Nowhere update scheme history").exit_code == 2
+    expect run_command("update scheme history --date 2026-02-30").exit_code == 2
   })
 }
 
