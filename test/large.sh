@@ -1,0 +1,49 @@
+#!/bin/sh
+# Runs the built program on a history far larger than a real project's, and on a long chain of
+# splits.
+set -eu
+
+printf 'draft A..Z\nconstruction 0..99\n' > scheme
+
+expect_count() {
+  count=$(grep -c "$2" "$1") || true
+  [ "$count" = "$3" ] || { echo "expected $3 lines with '$2' in $1, but got $count"; exit 1; }
+}
+
+expect_settled() {
+  "$PROGRAM" check scheme "$@" > out
+  expect_count out '^Everyone is up to date.$' 1
+}
+
+# 100 teams of 5 each get their own 1,000 of the 10,900 sheets, at each revision from 0 to 9.
+# Then half of the sheets are revised, a quarter split in two and a quarter withdrawn.
+awk 'BEGIN {
+  for (revision = 0; revision < 10; revision++) for (team = 0; team < 100; team++) {
+    print "transmittal T-" ++number " 2026-01-05"
+    for (member = 0; member < 5; member++) print "to Team " team " member " member
+    for (sheet = team * 100; sheet < team * 100 + 1000; sheet++) print "sheet S" sheet " " revision
+  }
+  for (sheet = 0; sheet < 10900; sheet++) {
+    if (sheet % 4 < 2) print "release S" sheet " 10"
+    else if (sheet % 4 == 2) print "withdraw S" sheet
+    else printf "split S%d into L%d R%d\nrelease L%d 0\nrelease R%d 0\n", sheet, sheet, sheet, sheet, sheet
+  }
+}' > history
+"$PROGRAM" update scheme history > new
+expect_count new '^transmittal ' 100
+expect_count new '^to ' 500
+expect_count new '^sheet S[0-9]* 10$' 50000
+expect_count new '^sheet [LR][0-9]* 0$' 50000
+expect_count new '^notice ' 50000
+expect_settled history new
+
+# One sheet is split 100,000 times over, and each time one part is split again.
+awk 'BEGIN {
+  print "transmittal T-1 2026-01-05\nto Ann\nsheet S0 1"
+  for (n = 0; n < 100000; n++) print "split S" n " into P" n " S" n + 1 "\nrelease P" n " 1"
+  print "release S100000 1"
+}' > chain
+"$PROGRAM" update scheme chain > new
+expect_count new '^sheet ' 100001
+expect_count new '^notice ' 1
+expect_settled chain new
