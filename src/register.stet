@@ -1,4 +1,6 @@
 // The firm's own side of the records: each sheet's latest revision, and which sheets are retired.
+part proofs/register
+
 import ./revisions { Revision }
 
 pub type SheetId = distinct Int
@@ -51,16 +53,54 @@ pub fn Register.retire(edit self, sheet: SheetId, take successors: List<SheetId>
   @retired[sheet] = successors
 }
 
-// Returns the sheets in use that now stand for this one, through any number of splits. A sheet
-// that's in use stands for itself.
+// Whether `to` comes from `from` by at most this many splits.
+pub spec fn Register.descends_within(self, from: SheetId, to: SheetId, splits: Int) -> Bool {
+  decreases splits
+
+  if splits <= 0 { return to == from }
+  to == from or any parent, successors in @retired {
+    successors.has(to) and @descends_within(from, parent, splits - 1)
+  }
+}
+
+pub spec data Splits { count: Int }
+
+pub spec fn Register.descends(self, from: SheetId, to: SheetId) -> Bool {
+  any splits: Splits { @descends_within(from, to, splits.count) }
+}
+
+// A sheet's replacements are the sheets in use that come from it, through any number of splits. A
+// sheet that's in use is its own replacement.
+pub spec fn Register.is_replacement(self, sheet: SheetId, next: SheetId) -> Bool {
+  @descends(sheet, next) and not @retired.has(next)
+}
+
 pub fn Register.replacements(self, sheet: SheetId) -> Set<SheetId> {
+  claim every next: SheetId { result.has(next) == @is_replacement(sheet, next) }
+
   var found = Set<SheetId>(), seen = Set<SheetId>(), pending: List<SheetId> = [sheet]
+  proof descends_from_itself(self, sheet)
   while pending.pop() is some(next) {
+    invariant every other in pending { @descends(sheet, other) }
+    invariant every other in found { @is_replacement(sheet, other) }
+    invariant every other in seen { @retired.has(other) }
+    invariant found.has(sheet) or seen.has(sheet) or pending.has(sheet)
+    invariant every parent in seen {
+      every child in @retired[parent] { found.has(child) or seen.has(child) or pending.has(child) }
+    }
+
     if @retired.get(next) is some(successors) {
+      proof successors_descend(self, sheet, next)
       if seen.add(next) { pending.extend(successors) }
     } else {
       found.add(next)
     }
+  }
+
+  prove every next: SheetId, splits: Splits {
+    if @descends_within(sheet, next, splits.count) { found.has(next) or seen.has(next) }
+  } by {
+    search_is_complete(self, sheet, found, seen, splits.count)
   }
 
   found
