@@ -53,6 +53,16 @@ pub fn Holdings.receive(edit self, sheet: SheetId, revision: Revision) {
 // Takes a retired sheet out of their hands. They're still owed any replacement that they don't
 // have, so a notice that was sent with only some of a split's successors doesn't lose the rest.
 pub fn Holdings.receive_notice(edit self, sheet: SheetId, replacements: Set<SheetId>) {
+  // Every replacement is then held or promised, and no other drawing is lost or changed.
+  claim replacements.has(sheet) or not @sheets.has(sheet)
+  claim if (old @sheets).has(sheet) {
+    every next in replacements { @sheets.has(next) }
+  }
+
+  claim every other, holding in old @sheets {
+    if other != sheet and holding is :drawing(_) { @sheets.get(other) == holding }
+  }
+
   given_up = @sheets.swap_remove(sheet) else return
   for replacement in replacements {
     if @sheets.get(replacement) is none | some(:promised(:draft)) {

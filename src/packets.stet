@@ -1,7 +1,7 @@
 // Works out what to send to whom.
 import ./holdings { Holdings }
 import ./register { Register, SheetId }
-import ./standing { standing_of }
+import ./standing { must_wait, standing_of }
 
 // What one recipient is handed: sheets at their latest revisions, and notices for retired sheets.
 // Both lists are sorted, so that packets with the same contents are equal.
@@ -12,9 +12,76 @@ pub data Transmittal { recipients: List<Size>, packet: Packet }
 
 pub fn Packet.is_empty(self) -> Bool { @sheets.is_empty() and @notices.is_empty() }
 
+// They need a sheet if it replaces something of theirs that needn't wait, and they don't have its
+// latest revision.
+pub spec fn needs(register: Register, holdings: Holdings, next: SheetId) -> Bool {
+  not has_latest(register, holdings, next) and any sheet, holding in holdings.sheets {
+    register.is_replacement(sheet, next) and not must_wait(register, sheet, holding)
+  }
+}
+
+pub spec fn has_latest(register: Register, holdings: Holdings, sheet: SheetId) -> Bool {
+  holdings.sheets.get(sheet) is some(:drawing(held))
+    and register.latest.get(sheet) is some(latest)
+    and not latest.is_later_than(held)
+}
+
+pub spec fn needs_notice(register: Register, holdings: Holdings, sheet: SheetId) -> Bool {
+  register.retired.has(sheet)
+    and holdings.sheets.get(sheet) is some(holding)
+    and not must_wait(register, sheet, holding)
+}
+
+pub spec fn is_for_construction(register: Register, sheet: SheetId) -> Bool {
+  register.latest.get(sheet) is some(latest) and latest.stage == :construction
+}
+
 pub fn packet_for(register: Register, holdings: Holdings) -> Packet {
+  // The packet has just what they need, once each.
+  claim every next: SheetId { result.sheets.has(next) == needs(register, holdings, next) }
+  claim every sheet: SheetId {
+    result.notices.has(sheet) == needs_notice(register, holdings, sheet)
+  }
+
+  claim result.sheets.all_distinct(sheet => sheet) and result.notices.all_distinct(sheet => sheet)
+  claim result.sheets.is_sorted() and result.notices.is_sorted()
+
+  // Nobody is sent a sheet that's retired or has no revision.
+  claim every next in result.sheets { register.latest.has(next) and not register.retired.has(next) }
+
+  // Nobody is told to give up a sheet and left without one of its successors.
+  claim every sheet: SheetId, next: SheetId {
+    if result.notices.has(sheet) and register.is_replacement(sheet, next) {
+      result.sheets.has(next) or has_latest(register, holdings, next)
+    }
+  }
+
+  // A construction drawing never gives way to a draft, of the same sheet or of a successor.
+  claim every sheet: SheetId, next: SheetId {
+    if holdings.sheets.get(sheet) is some(:drawing(held))
+        and held.stage == :construction
+        and (result.sheets.has(sheet) or result.notices.has(sheet))
+        and register.is_replacement(sheet, next) {
+      is_for_construction(register, next)
+    }
+  }
+
   var sheets = Set<SheetId>(), notices = Set<SheetId>()
   for sheet, holding in holdings.sheets {
+    invariant every next: SheetId {
+      sheets.has(next)
+        == (not has_latest(register, holdings, next) and any done, held in holdings.sheets {
+          not _rest.has(done)
+            and register.is_replacement(done, next)
+            and not must_wait(register, done, held)
+        })
+    }
+
+    invariant every done: SheetId {
+      notices.has(done) == (not _rest.has(done) and needs_notice(register, holdings, done))
+    }
+
+    proof if not register.retired.has(sheet) { register.replaces_itself(sheet) }
     match standing_of(register, sheet, holding) {
       :current | :waiting(_) => {}
       :outdated(_) => sheets.add(sheet)
@@ -30,12 +97,40 @@ pub fn packet_for(register: Register, holdings: Holdings) -> Packet {
 
 // Returns one transmittal for each different packet that someone needs.
 pub fn plan(register: Register, everyone: [Holdings]) -> List<Transmittal> {
-  group(everyone.map(holdings => packet_for(register, holdings)))
-}
+  // Everyone who needs a packet is on a transmittal, and gets that packet and no other.
+  claim every recipient, holdings in everyone {
+    packet_for(register, holdings).is_empty() or result.any(sent => sent.recipients.has(recipient))
+  }
 
-fn group(packets: [Packet]) -> List<Transmittal> {
+  claim every sent in result {
+    every recipient in sent.recipients {
+      recipient < everyone.size and sent.packet == packet_for(register, everyone[recipient])
+    }
+  }
+
+  // No transmittal could be left out or joined to another, and none lists a recipient twice.
+  claim every sent in result {
+    not sent.packet.is_empty() and not sent.recipients.is_empty()
+  }
+
+  claim result.all_distinct(sent => sent.packet)
+  claim every sent in result { sent.recipients.all_distinct(recipient => recipient) }
+
+  packets = everyone.map(holdings => packet_for(register, holdings))
   var groups = Map<Packet, List<Size>>()
   for recipient, packet in packets {
+    invariant every contents, recipients in groups {
+      not contents.is_empty()
+        and not recipients.is_empty()
+        and recipients.all_distinct(other => other)
+        and every other in recipients { other < recipient and packets[other] == contents }
+    }
+
+    invariant every other in 0..recipient {
+      packets[other].is_empty()
+        or (groups.get(packets[other]) is some(recipients) and recipients.has(other))
+    }
+
     if not packet.is_empty() { groups.get_or_insert(packet, []).push(recipient) }
   }
 

@@ -1,4 +1,4 @@
-// Lemmas for the claim on `Register.replacements`.
+// Lemmas about which sheets descend from which.
 part of register
 
 proof fn descends_from_itself(register: Register, sheet: SheetId) {
@@ -45,4 +45,28 @@ proof fn search_is_complete(
   decreases splits
 
   if splits > 0 { search_is_complete(register, sheet, found, seen, splits - 1) }
+}
+
+// A sheet that's in use is replaced by itself alone.
+pub proof fn Register.replaces_itself(self, sheet: SheetId) {
+  require not @retired.has(sheet)
+  claim every next: SheetId { @is_replacement(sheet, next) == (next == sheet) }
+
+  descends_from_itself(self, sheet)
+  prove every next: SheetId, splits: Splits {
+    if @descends_within(sheet, next, splits.count) { next == sheet }
+  } by {
+    has_no_descendants(self, sheet, splits.count)
+  }
+}
+
+proof fn has_no_descendants(register: Register, sheet: SheetId, splits: Int) {
+  require not register.retired.has(sheet)
+  claim every next: SheetId {
+    if register.descends_within(sheet, next, splits) { next == sheet }
+  }
+
+  decreases splits
+
+  if splits > 0 { has_no_descendants(register, sheet, splits - 1) }
 }
