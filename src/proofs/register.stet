@@ -3,7 +3,6 @@ part of register
 
 proof fn descends_from_itself(register: Register, sheet: SheetId) {
   claim register.descends(sheet, sheet)
-  prove register.descends_within(sheet, sheet, Splits { count: 0 }.count)
 }
 
 proof fn successors_descend(register: Register, sheet: SheetId, parent: SheetId) {
@@ -52,7 +51,6 @@ pub proof fn Register.replaces_itself(self, sheet: SheetId) {
   require not @retired.has(sheet)
   claim every next: SheetId { @is_replacement(sheet, next) == (next == sheet) }
 
-  descends_from_itself(self, sheet)
   prove every next: SheetId, splits: Splits {
     if @descends_within(sheet, next, splits.count) { next == sheet }
   } by {
