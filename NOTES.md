@@ -25,3 +25,22 @@
    theirs.
 6. Each recipient gets at most one packet, and equal packets share one transmittal.
 7. Once I add the new transmittals to the history, there's nothing more to send.
+
+## Other rules
+- The names of recipients, sheets and transmittals ignore case, and a recipient's ignores spacing.
+  Each is printed as it was first spelled. A revision has to be spelled just as in the scheme.
+- Recipients and sheets are listed in the order that they first appear in the history.
+- A transmittal's date has to be a real one, but only the order of the lines affects the replay.
+- New transmittals follow the style of the last logged number that ends in a digit, from the highest
+  with that prefix. If there's none, they start at T-1.
+- A logged transmittal is refused if its number is repeated, it lists a sheet twice, or it has no
+  recipients or no contents.
+- A split, a withdrawal or a notice is refused if no earlier line names its sheet. A sheet is split
+  or withdrawn only once, and never into a sheet that already has been.
+- An old revision of a split or withdrawn sheet may be logged as sent. Its recipients then hold it,
+  and need a notice again.
+- While a split waits, its holders aren't sent the old sheet's last revision.
+- Someone who holds both a draft and a construction drawing that lead to the same draft successor is
+  sent it in place of the draft. They keep the construction drawing, and get no notice for it yet.
+- If a notice named a successor that was never sent, and that's then split or withdrawn, its
+  recipients get a notice for it too.
