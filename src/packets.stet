@@ -10,7 +10,12 @@ pub data Packet { sheets: List<SheetId>, notices: List<SheetId> }
 // The recipients are positions in the list that `plan` was given.
 pub data Transmittal { recipients: List<Size>, packet: Packet }
 
-pub fn Packet.is_empty(self) -> Bool { @sheets.is_empty() and @notices.is_empty() }
+pub fn Packet.is_empty(self) -> Bool {
+  // `plan`'s claims rely on this to say who needs a packet.
+  claim result == (@sheets.size + @notices.size == 0)
+
+  @sheets.is_empty() and @notices.is_empty()
+}
 
 // They need a sheet if it replaces something of theirs that needn't wait, and they don't have its
 // latest revision.
