@@ -5,6 +5,10 @@
   both be sent all the successors and be kept from a draft. The safer rule wins: they keep the old
   sheet, are reported as waiting, and get all the successors together once each is a construction
   drawing. Any holder waits in the same way for a successor that has no revision yet.
+- **What if a logged notice has already taken a construction drawing away, and its successor is
+  still a draft?** The safer rule wins again. They're sent no draft of that successor, so any draft
+  of theirs that was split into it waits too. If the history shows that they have a draft of it all
+  the same, that's accepted, but they're reported as waiting until it's a construction drawing.
 - **What are "the fewest packets"?** A packet is taken to be what one recipient is handed. Each
   recipient who needs anything gets one, with nothing in it that they don't need. Recipients share a
   transmittal when their packets are the same. One transmittal of everything to everyone would be

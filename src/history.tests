@@ -4,9 +4,9 @@ import ./fixtures { history_of }
 fn held_after(text: Str) -> List<Text> {
   history = history_of(text)
   List.filled_by(history.holdings.size, recipient => {
-    sheets = history.holdings[recipient].sheets.map((sheet, holding) => match holding {
-      :drawing(revision) => "{history.sheet_name(sheet)} {history.scheme.label(revision)}"
-      :promised(_) => "{history.sheet_name(sheet)} promised"
+    sheets = history.holdings[recipient].sheets.map((sheet, holding) => match holding.drawing {
+      some(revision) => "{history.sheet_name(sheet)} {history.scheme.label(revision)}"
+      none => "{history.sheet_name(sheet)} promised"
     })
 
     "{history.recipients.spellings[recipient]}: {sheets.sorted().join(", ")}"

@@ -1,28 +1,35 @@
 // What one recipient holds, and how transmittals change that.
 import ./register { Register, SheetId }
-import ./revisions { Revision, Stage }
+import ./revisions { Revision }
 
-// A sheet is promised when a notice has named it as a replacement, but it hasn't been sent. The
-// stage is that of the drawing that it replaces.
-pub type Holding = drawing(Revision) | promised(Stage)
+// What a recipient has of one sheet. With no drawing, the sheet is only promised: a notice has
+// named it as a replacement, but it hasn't been sent.
+pub data Holding {
+  drawing: Revision? = none,
+  // They gave up a construction drawing for this sheet. That stays so if a draft of it arrives.
+  replaces_construction: Bool = false,
+}
 
 pub type Holdings { pub readonly sheets: Map<SheetId, Holding> = Map() }
 
-pub fn Holding.stage(self) -> Stage {
-  match self {
-    :drawing(revision) => revision.stage
-    :promised(stage) => stage
-  }
+// Whether only a construction drawing will do.
+pub fn Holding.needs_construction(self) -> Bool {
+  claim result
+    == (@replaces_construction or (@drawing is some(held) and held.stage == :construction))
+
+  @replaces_construction or @drawing?.stage == :construction
 }
 
 pub fn Holding.is_behind(self, revision: Revision) -> Bool {
-  match self {
-    :drawing(held) => revision.is_later_than(held)
-    :promised(_) => true
-  }
+  claim result == not (@drawing is some(held) and not revision.is_later_than(held))
+
+  if @drawing is some(held) { revision.is_later_than(held) } else { true }
 }
 
 pub fn Holdings.new() -> Holdings { Holdings {} }
+
+// What they have of a sheet, which may be nothing.
+pub spec fn Holdings.of(self, sheet: SheetId) -> Holding { @sheets.get(sheet) else Holding {} }
 
 // Whether they have neither this revision of the sheet nor a later one.
 pub fn Holdings.lacks(self, sheet: SheetId, revision: Revision) -> Bool {
@@ -32,13 +39,13 @@ pub fn Holdings.lacks(self, sheet: SheetId, revision: Revision) -> Bool {
 // Whoever has been sent two revisions of a sheet works from the later one.
 pub fn Holdings.receive(edit self, sheet: SheetId, revision: Revision) {
   // Only a construction drawing takes the place of a construction drawing.
-  claim if (old @sheets).get(sheet) is some(:drawing(before)) and before.stage == :construction {
-    @sheets.get(sheet) is some(:drawing(after)) and after.stage == :construction
+  claim if (old self).of(sheet).drawing is some(before) and before.stage == :construction {
+    @of(sheet).drawing is some(after) and after.stage == :construction
   }
 
   claim @sheets.get(sheet)
-    == if (old self).lacks(sheet, revision) {
-      some(:drawing(revision))
+    == if (old self).of(sheet).is_behind(revision) {
+      some(Holding { ..(old self).of(sheet), drawing: revision })
     } else {
       (old @sheets).get(sheet)
     }
@@ -47,7 +54,8 @@ pub fn Holdings.receive(edit self, sheet: SheetId, revision: Revision) {
     other == sheet or @sheets.get(other) == (old @sheets).get(other)
   }
 
-  if @lacks(sheet, revision) { @sheets[sheet] = :drawing(revision) }
+  edit holding = @sheets.get_or_insert(sheet, Holding {})
+  if holding.is_behind(revision) { holding.drawing = revision }
 }
 
 // Takes a retired sheet out of their hands. They're still owed any replacement that they don't
@@ -59,14 +67,13 @@ pub fn Holdings.receive_notice(edit self, sheet: SheetId, replacements: Set<Shee
     every next in replacements { @sheets.has(next) }
   }
 
-  claim every other, holding in old @sheets {
-    if other != sheet and holding is :drawing(_) { @sheets.get(other) == holding }
+  claim every other: SheetId {
+    other == sheet or @of(other).drawing == (old self).of(other).drawing
   }
 
   given_up = @sheets.swap_remove(sheet) else return
   for replacement in replacements {
-    if @sheets.get(replacement) is none | some(:promised(:draft)) {
-      @sheets[replacement] = :promised(given_up.stage())
-    }
+    edit holding = @sheets.get_or_insert(replacement, Holding {})
+    if given_up.needs_construction() { holding.replaces_construction = true }
   }
 }

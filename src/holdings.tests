@@ -6,7 +6,7 @@ test "an earlier revision that arrives late doesn't replace a later one" {
     holdings.receive(1, revision)
   }
 
-  expect holdings.sheets == Map.of_pairs([(1, :drawing(construction(10)))])
+  expect holdings.sheets == Map.of_pairs([(1, Holding { drawing: construction(10) })])
 }
 
 test "a notice removes the sheet, and promises the replacements that are missing" {
@@ -14,11 +14,13 @@ test "a notice removes the sheet, and promises the replacements that are missing
   holdings.receive(1, construction(4))
   holdings.receive(2, construction(0))
   holdings.receive_notice(1, Set.of([2, 3]))
-  expect holdings.sheets
-    == Map.of_pairs([(2, :drawing(construction(0))), (3, :promised(:construction))])
+  expect holdings.sheets == Map.of_pairs([
+    (2, Holding { drawing: construction(0), replaces_construction: true }),
+    (3, Holding { replaces_construction: true }),
+  ])
 
   holdings.receive(3, construction(1))
-  expect holdings.sheets.get(3) == :drawing(construction(1))
+  expect holdings.sheets.get(3) == Holding { drawing: construction(1), replaces_construction: true }
 }
 
 test "a sheet that replaces both a draft and a construction drawing is promised for construction" {
@@ -28,7 +30,7 @@ test "a sheet that replaces both a draft and a construction drawing is promised 
   first = each(0, 1)
   holdings.receive_notice(SheetId(first), Set.of([2]))
   holdings.receive_notice(SheetId(1 - first), Set.of([2]))
-  expect holdings.sheets == Map.of_pairs([(2, :promised(:construction))])
+  expect holdings.sheets == Map.of_pairs([(2, Holding { replaces_construction: true })])
 }
 
 test "a notice for a sheet that they don't hold changes nothing" {

@@ -119,6 +119,84 @@ test "update sends a split that was waiting, once its last successor is approved
   })
 }
 
+const acme_waits = """
+  RECIPIENT  SHEET  HOLDS  STATUS
+  Acme       A-3    B      waiting for A-3 (still a draft)
+
+  """
+
+// Expects Acme to hold draft B of A-3 and be sent nothing, until A-3 is for construction.
+fn expect_wait_for_construction(files: Str) {
+  stderr = "These can't be replaced yet:\n{acme_waits}"
+  for release in ["", "release A-3 C"] {
+    write_file("later", release)
+    expect run_command("check --all scheme {files} later")
+      == CommandResult { exit_code: 1, stdout: acme_waits }
+    expect run_command("update scheme {files} later") == CommandResult { exit_code: 1, stderr }
+  }
+
+  write_file("later", "release A-3 0")
+  approved = run_command("update scheme {files} later")
+  expect approved.exit_code == 0 and approved.stdout.ends_with("\nto Acme\nsheet A-3 0\n")
+  write_file("last", approved.stdout)
+  expect run_command("check scheme {files} later last")
+    == CommandResult { stdout: "Everyone is up to date.\n" }
+}
+
+test "a draft isn't sent to someone who's owed that sheet for construction" with scenarios {
+  waiting = """
+    RECIPIENT  SHEET  HOLDS  STATUS
+    Acme       A-2    A      waiting for A-3 (still a draft)
+    Acme       A-3    -      waiting for A-3 (still a draft)
+
+    """
+  with_tool(() => {
+    write_history(
+      "transmittal T1 2026-01-05; to Acme; sheet A-1 2; sheet A-2 A; "
+        + "split A-1 into A-3; release A-3 B; "
+        + "transmittal T2 2026-01-06; to Acme; notice A-1; split A-2 into A-3"
+    )
+    expect run_command("check scheme history") == CommandResult { exit_code: 1, stdout: waiting }
+    expect run_command("update scheme history")
+      == CommandResult { exit_code: 1, stderr: "These can't be replaced yet:\n{waiting}" }
+
+    write_file("later", "release A-3 0")
+    approved = run_command("update scheme history later")
+    expect approved.exit_code == 0
+    expect approved.stdout.ends_with("\nto Acme\nsheet A-3 0\nnotice A-2 replaced by A-3\n")
+
+    // If the draft goes out by hand, only the notice for the other draft is left to send.
+    write_file("by_hand", "transmittal T3 2026-01-07\nto Acme\nsheet A-3 B")
+    sent = run_command("update scheme history by_hand")
+    expect sent.exit_code == 1 and sent.stdout.ends_with("\nto Acme\nnotice A-2 replaced by A-3\n")
+    write_file("sent", sent.stdout)
+    expect_wait_for_construction("history by_hand sent")
+  })
+}
+
+test "a draft that's logged with a construction drawing's notice doesn't replace it"
+    with scenarios {
+  contents = each("notice A-1; sheet A-3 B", "sheet A-3 B; notice A-1")
+  with_tool(() => {
+    write_history(
+      "transmittal T1 2026-01-05; to Acme; sheet A-1 2; split A-1 into A-3; "
+        + "transmittal T2 2026-01-06; to Acme; {contents}"
+    )
+    expect_wait_for_construction("history")
+  })
+}
+
+test "the wait for a construction drawing outlasts a split of the draft" with scenarios {
+  with_tool(() => {
+    write_history(
+      "transmittal T1 2026-01-05; to Acme; sheet A-1 2; split A-1 into A-2; "
+        + "transmittal T2 2026-01-06; to Acme; sheet A-2 A; notice A-1; split A-2 into A-3; "
+        + "transmittal T3 2026-01-07; to Acme; sheet A-3 B; notice A-2"
+    )
+    expect_wait_for_construction("history")
+  })
+}
+
 test "transmittals are dated today in the user's time zone" with scenarios {
   with_tool(() => {
     for (setting, offset) in [("EAST-12", 12h), ("WEST12", -12h)] {

@@ -43,6 +43,16 @@ fn Model.successors(self, sheet: Int) -> List<Int> {
   Set.of(sheets).keys()
 }
 
+// Whether the sheet's latest revision is a draft that they lack, and they're owed it for
+// construction.
+fn Model.is_held_back(self, theirs: [Item], sheet: Int) -> Bool {
+  held = theirs.filter(item => item.sheet == sheet)
+  @latest(sheet) is some(latest)
+    and latest < first_construction
+    and held.any(item => item.is_construction)
+    and not held.any(item => item.revision == latest)
+}
+
 // Returns the lines that this person needs, sorted.
 fn Model.needs(self, person: Int) -> List<Text> {
   var needed = List<Text>()
@@ -50,12 +60,10 @@ fn Model.needs(self, person: Int) -> List<Text> {
   for sheet in 0..sheet_count {
     held = theirs.filter(item => item.sheet == sheet)
     if held.is_empty() { continue }
-    has_drawing = held.any(item => item.revision is not none)
-    is_construction =
-      held.any(item => item.is_construction and (item.revision is not none or not has_drawing))
-    lowest = if is_construction { first_construction } else { 0 }
+    lowest = if held.any(item => item.is_construction) { first_construction } else { 0 }
     successors = @successors(sheet)
     if not successors.all(next => @latest(next) is some(latest) and latest >= lowest) { continue }
+    if successors.any(next => @is_held_back(theirs, next)) { continue }
     if @is_retired(sheet) { needed.push_unique("notice S{sheet}") }
     for next in successors {
       latest = @latest(next) else panic("every successor has a revision")
@@ -80,9 +88,8 @@ fn Model.deliver(edit self, person: Int, line: Str) {
   }
 
   held = @items.filter(item => item.person == person and item.sheet == sheet)
-  drawings = held.filter(item => item.revision is not none)
   @items.retain(item => item.person != person or item.sheet != sheet)
-  for item in if drawings.is_empty() { held } else { drawings } {
+  for item in held {
     for next in @successors(sheet) { @items.push(Item { ..item, sheet: next, revision: none }) }
   }
 }

@@ -20,21 +20,21 @@ pub fn Packet.is_empty(self) -> Bool {
 // They need a sheet if it replaces something of theirs that needn't wait, and they don't have its
 // latest revision.
 pub spec fn needs(register: Register, holdings: Holdings, next: SheetId) -> Bool {
-  not has_latest(register, holdings, next) and any sheet, holding in holdings.sheets {
-    register.is_replacement(sheet, next) and not must_wait(register, sheet, holding)
+  not has_latest(register, holdings, next) and any sheet, _ in holdings.sheets {
+    register.is_replacement(sheet, next) and not must_wait(register, holdings, sheet)
   }
 }
 
 pub spec fn has_latest(register: Register, holdings: Holdings, sheet: SheetId) -> Bool {
-  holdings.sheets.get(sheet) is some(:drawing(held))
+  holdings.of(sheet).drawing is some(held)
     and register.latest.get(sheet) is some(latest)
     and not latest.is_later_than(held)
 }
 
 pub spec fn needs_notice(register: Register, holdings: Holdings, sheet: SheetId) -> Bool {
   register.retired.has(sheet)
-    and holdings.sheets.get(sheet) is some(holding)
-    and not must_wait(register, sheet, holding)
+    and holdings.sheets.has(sheet)
+    and not must_wait(register, holdings, sheet)
 }
 
 pub spec fn is_for_construction(register: Register, sheet: SheetId) -> Bool {
@@ -61,10 +61,10 @@ pub fn packet_for(register: Register, holdings: Holdings) -> Packet {
     }
   }
 
-  // A construction drawing never gives way to a draft, of the same sheet or of a successor.
+  // A construction drawing never gives way to a draft, of the same sheet or of a successor. Nor
+  // does one that an earlier notice took away.
   claim every sheet: SheetId, next: SheetId {
-    if holdings.sheets.get(sheet) is some(:drawing(held))
-        and held.stage == :construction
+    if holdings.of(sheet).needs_construction()
         and (result.sheets.has(sheet) or result.notices.has(sheet))
         and register.is_replacement(sheet, next) {
       is_for_construction(register, next)
@@ -72,13 +72,13 @@ pub fn packet_for(register: Register, holdings: Holdings) -> Packet {
   }
 
   var sheets = Set<SheetId>(), notices = Set<SheetId>()
-  for sheet, holding in holdings.sheets {
+  for sheet, _ in holdings.sheets {
     invariant every next: SheetId {
       sheets.has(next)
-        == (not has_latest(register, holdings, next) and any done, held in holdings.sheets {
+        == (not has_latest(register, holdings, next) and any done, _ in holdings.sheets {
           not _rest.has(done)
             and register.is_replacement(done, next)
-            and not must_wait(register, done, held)
+            and not must_wait(register, holdings, done)
         })
     }
 
@@ -87,7 +87,7 @@ pub fn packet_for(register: Register, holdings: Holdings) -> Packet {
     }
 
     proof if not register.retired.has(sheet) { register.replaces_itself(sheet) }
-    match standing_of(register, sheet, holding) {
+    match standing_of(register, holdings, sheet) {
       :current | :waiting(_) => {}
       :outdated(_) => sheets.add(sheet)
       :retired(replacements) => {

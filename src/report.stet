@@ -13,7 +13,7 @@ pub fn findings(history: History, is_wanted: fn(Standing) -> Bool) -> List<Findi
   for recipient, holdings in history.holdings {
     for sheet in holdings.sheets.keys().sorted() {
       holding = holdings.sheets[sheet]
-      standing = standing_of(history.register, sheet, holding)
+      standing = standing_of(history.register, holdings, sheet)
       if is_wanted(standing) { found.push(Finding { recipient, sheet, holding, standing }) }
     }
   }
@@ -24,7 +24,12 @@ pub fn findings(history: History, is_wanted: fn(Standing) -> Bool) -> List<Findi
 pub fn table_of(history: History, found: [Finding]) -> Text {
   var rows: List<List<Text>> = [["RECIPIENT", "SHEET", "HOLDS", "STATUS"]]
   for finding in found {
-    held = if finding.holding is :drawing(revision) { history.scheme.label(revision) } else { "-" }
+    held = if finding.holding.drawing is some(revision) {
+      history.scheme.label(revision)
+    } else {
+      "-"
+    }
+
     recipient = history.recipients.spellings[finding.recipient]
     rows.push([recipient, history.sheet_name(finding.sheet), held, status(history, finding)])
   }
@@ -42,7 +47,7 @@ fn status(history: History, finding: Finding) -> Text {
   match finding.standing {
     :current => "current"
     :outdated(latest) => {
-      fault = if finding.holding is :promised(_) { "never sent" } else { "outdated" }
+      fault = if finding.holding.drawing is none { "never sent" } else { "outdated" }
       "{fault}, latest is {history.scheme.label(latest)}"
     }
     :retired(replacements) => fate(history, replacements)

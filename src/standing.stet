@@ -1,7 +1,7 @@
 // Decides whether one holding is up to date, and if it isn't, whether it can be replaced yet.
-import ./holdings { Holding }
+import ./holdings { Holding, Holdings }
 import ./register { Register, SheetId }
-import ./revisions { Revision, Stage }
+import ./revisions { Revision }
 
 pub type Standing =
   | current
@@ -11,54 +11,65 @@ pub type Standing =
 
 // A holding waits if a sheet that should replace it has no revision, or if a draft would replace
 // a construction drawing.
-pub spec fn must_wait(register: Register, sheet: SheetId, holding: Holding) -> Bool {
+pub spec fn must_wait(register: Register, holdings: Holdings, sheet: SheetId) -> Bool {
   any next: SheetId {
-    register.is_replacement(sheet, next) and holds_up(register, next, holding)
+    register.is_replacement(sheet, next) and holds_up(register, holdings, sheet, next)
   }
 }
 
-pub spec fn holds_up(register: Register, next: SheetId, holding: Holding) -> Bool {
+// A draft would take the place of this sheet, and also of any that they've given up for `next`.
+pub spec fn holds_up(
+  register: Register,
+  holdings: Holdings,
+  sheet: SheetId,
+  next: SheetId,
+) -> Bool {
   latest = register.latest.get(next) else return true
-  latest.stage == :draft and match holding {
-    :drawing(held) => held.stage == :construction
-    :promised(stage) => stage == :construction
-  }
+  owed = holdings.of(next)
+  latest.stage == :draft
+    and (holdings.of(sheet).needs_construction()
+      or (owed.replaces_construction and owed.is_behind(latest)))
 }
 
-pub fn standing_of(register: Register, sheet: SheetId, holding: Holding) -> Standing {
-  claim (result is :waiting(_)) == must_wait(register, sheet, holding)
+// They have to hold the sheet, or have been promised it.
+pub fn standing_of(register: Register, holdings: Holdings, sheet: SheetId) -> Standing {
+  claim (result is :waiting(_)) == must_wait(register, holdings, sheet)
   claim match result {
     :current => not register.retired.has(sheet)
       and register.latest.get(sheet) is some(latest)
-      and holding is :drawing(held)
+      and holdings.of(sheet).drawing is some(held)
       and not latest.is_later_than(held)
     :outdated(latest) => not register.retired.has(sheet)
       and register.latest.get(sheet) == latest
-      and if holding is :drawing(held) { latest.is_later_than(held) }
+      and if holdings.of(sheet).drawing is some(held) { latest.is_later_than(held) }
     :retired(replacements) => register.retired.has(sheet) and every next: SheetId {
       replacements.has(next) == register.is_replacement(sheet, next)
     }
     :waiting(awaited) => every next: SheetId {
       awaited.has(next)
-        == (register.is_replacement(sheet, next) and holds_up(register, next, holding))
+        == (register.is_replacement(sheet, next) and holds_up(register, holdings, sheet, next))
     }
   }
 
+  holding = holdings.sheets[sheet]
   if register.is_retired(sheet) {
     // A split is sent whole or not at all, so that nobody has part of a sheet in two versions.
     replacements = register.replacements(sheet)
-    awaited = replacements.keys().filter(next => not is_ready(register, next, holding.stage()))
+    awaited = replacements.keys().filter(next => not is_ready(register, holdings, next, holding))
     return if awaited.is_empty() { :retired(replacements) } else { :waiting(awaited) }
   }
 
   proof register.replaces_itself(sheet)
-  if not is_ready(register, sheet, holding.stage()) { return :waiting([sheet]) }
+  if not is_ready(register, holdings, sheet, holding) { return :waiting([sheet]) }
   latest = register.latest[sheet]
   if holding.is_behind(latest) { :outdated(latest) } else { :current }
 }
 
-// Whether the sheet has a revision that may take the place of a drawing at this stage.
-fn is_ready(register: Register, sheet: SheetId, replaced: Stage) -> Bool {
-  register.latest.get(sheet) is some(latest)
-    and (replaced == :draft or latest.stage == :construction)
+// Whether the sheet has a revision that may take the place of this holding.
+fn is_ready(register: Register, holdings: Holdings, sheet: SheetId, replaced: Holding) -> Bool {
+  latest = register.latest.get(sheet) else return false
+  if latest.stage == :construction { return true }
+  if replaced.needs_construction() { return false }
+  owed = holdings.sheets.get(sheet) else return true
+  not (owed.replaces_construction and owed.is_behind(latest))
 }
