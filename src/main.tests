@@ -1,8 +1,10 @@
 // These tests run the real main on a simulated machine.
+import random
 import tasks
 import time
 import server/scenarios { CommandResult, run_command, start_command, write_file }
 import ./fixtures { history_of }
+import ./model { Model }
 
 const example_scheme: [u8] = embed "../example/scheme.txt"
 const example_history: [u8] = embed "../example/history.txt"
@@ -194,6 +196,17 @@ test "the wait for a construction drawing outlasts a split of the draft" with sc
         + "transmittal T3 2026-01-07; to Acme; sheet A-3 B; notice A-2"
     )
     expect_wait_for_construction("history")
+  })
+}
+
+test "both commands print what the model does, and exit as it does" (seed: u64) with scenarios {
+  with_tool(() => {
+    var rng = random.new(seed), firm = Model.new(edit rng)
+    for _ in 0..6 {
+      for _ in 0..rng.below(12) { firm.act(edit rng) }
+      output = firm.expect_commands()
+      if rng.below(3) == 0 { firm.log(output) }
+    }
   })
 }
 

@@ -1,11 +1,13 @@
-// Compares the program's transmittals with a slow model's, on random histories. The model is
-// written from README.md, and shares no code with the program.
+// Compares the program's output and exit codes with a slow model's, on random histories. The model
+// is written from README.md, and shares no code with the program.
 import random
 import time
+import server/scenarios { CommandResult, run_command, write_file }
 import ./fixtures { scheme_of }
 import ./history { History }
 import ./lines
 import ./packets
+import ./report
 import ./writing
 
 // Sorting these as text would give the wrong order in both stages.
@@ -19,12 +21,19 @@ const people = 4
 data Item { person: Int, sheet: Int, revision: Int?, is_construction: Bool }
 
 // Nothing is summarized: every revision that was released or sent is kept.
-type Model {
+pub type Model {
+  sheets_used: Int,
+  people_used: Int,
   text: Text = "",
   released: List<(Int, Int)> = [],
   retirements: List<(Int, List<Int>)> = [],
   items: List<Item> = [],
   transmittal_count: Int = 0,
+}
+
+// With fewer sheets and people, a history more often comes back to the same holding.
+pub fn Model.new(edit rng: random.Rng) -> Model {
+  Model { sheets_used: 3 + rng.below(sheet_count - 2), people_used: 1 + rng.below(people) }
 }
 
 fn Model.latest(self, sheet: Int) -> Int? {
@@ -53,19 +62,25 @@ fn Model.is_held_back(self, theirs: [Item], sheet: Int) -> Bool {
     and not held.any(item => item.revision == latest)
 }
 
+// The successors that keep this person's sheet from being replaced.
+fn Model.awaited(self, person: Int, sheet: Int) -> List<Int> {
+  theirs = @items.filter(item => item.person == person)
+  is_construction = theirs.any(item => item.sheet == sheet and item.is_construction)
+  lowest = if is_construction { first_construction } else { 0 }
+  @successors(sheet).filter(next => {
+    not (@latest(next) is some(latest) and latest >= lowest) or @is_held_back(theirs, next)
+  })
+}
+
 // Returns the lines that this person needs, sorted.
 fn Model.needs(self, person: Int) -> List<Text> {
   var needed = List<Text>()
   theirs = @items.filter(item => item.person == person)
   for sheet in 0..sheet_count {
-    held = theirs.filter(item => item.sheet == sheet)
-    if held.is_empty() { continue }
-    lowest = if held.any(item => item.is_construction) { first_construction } else { 0 }
-    successors = @successors(sheet)
-    if not successors.all(next => @latest(next) is some(latest) and latest >= lowest) { continue }
-    if successors.any(next => @is_held_back(theirs, next)) { continue }
+    if not theirs.any(item => item.sheet == sheet) { continue }
+    if not @awaited(person, sheet).is_empty() { continue }
     if @is_retired(sheet) { needed.push_unique("notice S{sheet}") }
-    for next in successors {
+    for next in @successors(sheet) {
       latest = @latest(next) else panic("every successor has a revision")
       if not theirs.any(item => item.sheet == next and item.revision == latest) {
         needed.push_unique("sheet S{next} {labels[latest]}")
@@ -94,47 +109,187 @@ fn Model.deliver(edit self, person: Int, line: Str) {
   }
 }
 
+fn Model.release(edit self, sheet: Int, revision: Int) {
+  @text.add("release S{sheet} {labels[revision]}\n")
+  @released.push((sheet, revision))
+}
+
+fn Model.retire(edit self, sheet: Int, into: [Int]) {
+  names = into.map(next => "S{next}").join(" ")
+  @text.add(if into.is_empty() { "withdraw S{sheet}\n" } else { "split S{sheet} into {names}\n" })
+  @retirements.push((sheet, into))
+}
+
+fn Model.send(edit self, recipients: [Int], contents: [Text]) {
+  @transmittal_count += 1
+  @text.add("transmittal T{@transmittal_count} 2026-01-05\n")
+  for person in recipients {
+    @text.add("to P{person}\n")
+    for line in contents { @deliver(person, line) }
+  }
+
+  for line in contents { @text.add("{line}\n") }
+}
+
+fn Model.may_issue(self, sheet: Int, revision: Int) -> Bool {
+  not @is_retired(sheet) or (@latest(sheet) is some(latest) and revision <= latest)
+}
+
+// Favors drafts, since one construction revision ends all waiting for a sheet.
+fn any_revision(edit rng: random.Rng) -> Int { min(rng.below(labels.size), rng.below(labels.size)) }
+
 // Logs something that the drafting room might do, if the records allow it.
-fn Model.act(edit self, edit rng: random.Rng) {
-  sheet = rng.below(sheet_count)
-  revision = rng.below(labels.size)
-  may_issue = not @is_retired(sheet) or (@latest(sheet) is some(latest) and revision <= latest)
+pub fn Model.act(edit self, edit rng: random.Rng) {
+  sheet = rng.below(@sheets_used)
+  revision = any_revision(edit rng)
   is_known = @latest(sheet) is not none or @retirements.any(entry => entry.1.has(sheet))
   match rng.below(8) {
-    0..=2 if may_issue => @transmit(edit rng, "sheet S{sheet} {labels[revision]}")
-    3..=4 if may_issue => {
-      @text.add("release S{sheet} {labels[revision]}\n")
-      @released.push((sheet, revision))
-    }
-    5..=6 if @is_retired(sheet) => @transmit(edit rng, "notice S{sheet}")
-    7 if is_known and not @is_retired(sheet) => {
-      drawn = Set.of(List.filled_by(rng.below(4), _ => rng.below(sheet_count))).keys()
-      into = drawn.filter(next => next != sheet and not @is_retired(next))
-      names = into.map(next => "S{next}").join(" ")
-      @text.add(
-        if into.is_empty() { "withdraw S{sheet}\n" } else { "split S{sheet} into {names}\n" }
-      )
-      @retirements.push((sheet, into))
+    0..=4 => @transmit(edit rng)
+    5 if @may_issue(sheet, revision) => @release(sheet, revision)
+    6..=7 if is_known and not @is_retired(sheet) => {
+      drawn = Set.of(List.filled_by(rng.below(4), _ => rng.below(@sheets_used))).keys()
+      @retire(sheet, drawn.filter(next => next != sheet and not @is_retired(next)))
     }
     else => {}
   }
 }
 
-fn Model.transmit(edit self, edit rng: random.Rng, line: Str) {
-  @transmittal_count += 1
-  @text.add("transmittal T{@transmittal_count} 2026-01-05\n")
-  for person in Set.of([rng.below(people), rng.below(people)]) {
-    @text.add("to P{person}\n")
-    @deliver(person, line)
+// Logs a transmittal with up to three sheets and notices, in any order.
+fn Model.transmit(edit self, edit rng: random.Rng) {
+  var contents = List<Text>()
+  for sheet in Set.of(List.filled_by(1 + rng.below(3), _ => rng.below(@sheets_used))) {
+    revision = any_revision(edit rng)
+    if @is_retired(sheet) and rng.below(3) > 0 {
+      contents.push("notice S{sheet}")
+    } else if @may_issue(sheet, revision) {
+      contents.push("sheet S{sheet} {labels[revision]}")
+    }
   }
 
-  @text.add("{line}\n")
+  if contents.is_empty() { return }
+  @send(Set.of([rng.below(@people_used), rng.below(@people_used)]).keys(), contents)
 }
 
-fn program_output(text: Str) -> Text {
+// Adds the new transmittals to the history.
+pub fn Model.log(edit self, output: Str) {
+  @text.add(output)
+  @transmittal_count += output.count("\ntransmittal ")
+  for person in 0..people {
+    for line in @needs(person) { @deliver(person, line) }
+  }
+}
+
+// The people ("P") or the sheets ("S"), in the order that the history first names them.
+fn Model.named(self, letter: Str) -> List<Int> {
+  Set.of(@text.words().filter_map(word => (try word.strip_prefix(letter)).to_int())).keys()
+}
+
+fn Model.in_order(self, sheets: [Int]) -> List<Int> {
+  @named("S").filter(sheet => sheets.has(sheet))
+}
+
+fn Model.fate(self, sheet: Int) -> Text {
+  names = @in_order(@successors(sheet)).map(next => "S{next}")
+  if names.is_empty() { "withdrawn" } else { "replaced by {names.join(", ")}" }
+}
+
+fn Model.status(self, person: Int, sheet: Int, held: Int?) -> Text {
+  reasons = @in_order(@awaited(person, sheet)).map(next => {
+    if @latest(next) is none { "S{next} (no revision yet)" } else { "S{next} (still a draft)" }
+  })
+
+  if not reasons.is_empty() { return "waiting for {reasons.join(", ")}" }
+  if @is_retired(sheet) { return @fate(sheet) }
+  latest = @latest(sheet) else panic("a sheet with no revision is awaited")
+  if held is none { return "never sent, latest is {labels[latest]}" }
+  if held == latest { "current" } else { "outdated, latest is {labels[latest]}" }
+}
+
+// The rows of `check --all`. No name or label here is wider than its column's heading.
+fn Model.rows(self) -> List<Text> {
+  var rows = List<Text>()
+  for person in @named("P") {
+    for sheet in @named("S") {
+      items = @items.filter(item => item.person == person and item.sheet == sheet)
+      if items.is_empty() { continue }
+      held = items.filter_map(item => item.revision).max()
+      label = if held is some(revision) { labels[revision] } else { "-" }
+      rows.push("P{person}         S{sheet}     {label.pad_end(7)}{@status(person, sheet, held)}")
+    }
+  }
+
+  rows
+}
+
+fn table_of(rows: [Text]) -> Text { "RECIPIENT  SHEET  HOLDS  STATUS\n{rows.join("\n")}\n" }
+
+fn listing(rows: [Text]) -> Text {
+  if rows.is_empty() { "Everyone is up to date.\n" } else { table_of(rows) }
+}
+
+// The lines of this person's transmittal that follow its recipients.
+fn Model.packet(self, person: Int) -> Text {
+  needed = @needs(person)
+  var sheets = "", notices = ""
+  for sheet in @named("S") {
+    if needed.first_where(line => line.starts_with("sheet S{sheet} ")) is some(line) {
+      sheets.add("{line}\n")
+    }
+
+    if needed.has("notice S{sheet}") { notices.add("notice S{sheet} {@fate(sheet)}\n") }
+  }
+
+  sheets + notices
+}
+
+fn Model.transmittals(self, date: Str) -> Text {
+  var text = "", number = @transmittal_count
+  for packet, recipients in @named("P").group_by(person => @packet(person)) {
+    if packet.is_empty() { continue }
+    number += 1
+    text.add("\ntransmittal T{number} {date} Replacements and withdrawals\n")
+    for person in recipients { text.add("to P{person}\n") }
+    text.add(packet)
+  }
+
+  text
+}
+
+// Runs both commands in a scenario, and expects just the model's output and exit codes. Returns the
+// new transmittals.
+pub fn Model.expect_commands(self) -> Text {
+  write_file("scheme", scheme_text)
+  write_file("history", @text)
+  rows = @rows()
+  outstanding = rows.filter(row => not row.ends_with(" current"))
+  exit_code: u8 = if outstanding.is_empty() { 0 } else { 1 }
+  expect run_command("check scheme history")
+    == CommandResult { exit_code, stdout: listing(outstanding) }
+  expect run_command("check --all scheme history")
+    == CommandResult { exit_code, stdout: listing(rows) }
+
+  stdout = @transmittals("2026-01-06")
+  waiting = rows.filter(row => row.contains(" waiting for "))
+  stderr = "These can't be replaced yet:\n{table_of(waiting)}"
+  expect run_command("update scheme history --date 2026-01-06")
+    == if waiting.is_empty() {
+      CommandResult { stdout }
+    } else {
+      CommandResult { exit_code: 1, stdout, stderr }
+    }
+
+  stdout
+}
+
+fn replayed(text: Str) -> History {
   var history = History.new(scheme_of(scheme_text))
   for line in text.lines() { history.replay(lines.words_of(line)) }
   history.end_transmittal()
+  history
+}
+
+fn program_output(text: Str) -> Text {
+  history = replayed(text)
   planned = packets.plan(history.register, history.holdings)
   writing.transmittals(history, planned, time.Date { year: 2026, month: 1, day: 6 })
 }
@@ -173,7 +328,7 @@ fn Model.without_reason(self, line: Str) -> Text {
 }
 
 test "the transmittals are the model's, and logging them leaves nothing to send" (seed: u64) {
-  var rng = random.new(seed), model = Model {}
+  var rng = random.new(seed), model = Model.new(edit rng)
   for _ in 0..6 {
     for _ in 0..rng.below(25) { model.act(edit rng) }
     output = program_output(model.text)
@@ -181,11 +336,32 @@ test "the transmittals are the model's, and logging them leaves nothing to send"
     expect program_output(model.text + output) == ""
 
     // Sometimes they're sent, and sometimes the backlog grows.
-    if rng.below(2) == 0 { continue }
-    model.text.add(output)
-    model.transmittal_count += people
-    for person in 0..people {
-      for line in model.needs(person) { model.deliver(person, line) }
-    }
+    if rng.below(2) == 0 { model.log(output) }
   }
+}
+
+// Compares the program with the model now, and after each order of these lines that's allowed.
+fn Model.expect_every_order(self, pending: [Text]) {
+  history = replayed(@text)
+  expect report.table_of(history, report.findings(history, _ => true)) == table_of(@rows())
+  expect program_output(@text) == @transmittals("2026-01-06")
+  for line in pending {
+    if line == "notice S2" and not @is_retired(2) { continue }
+    var next = copy self
+    if line == "split S2 into S3" { next.retire(2, [3]) } else { next.send([0], [line]) }
+    next.expect_every_order(pending.filter(other => other != line))
+  }
+}
+
+// Random histories seldom pass a promise through two notices.
+test "the model agrees on every order of notices and drafts, where two sheets join and split" {
+  var model = Model { sheets_used: 4, people_used: 1 }
+  model.send([0], ["sheet S0 9", "sheet S1 B"])
+  model.retire(0, [2])
+  model.retire(1, [2])
+  model.release(2, each(0..=first_construction))
+  model.release(3, each(0..=first_construction))
+  model.expect_every_order([
+    "notice S0", "notice S1", "sheet S2 B", "split S2 into S3", "notice S2", "sheet S3 B",
+  ])
 }
