@@ -71,6 +71,20 @@ pub fn Holdings.receive_notice(edit self, sheet: SheetId, replacements: Set<Shee
     other == sheet or @of(other).drawing == (old self).of(other).drawing
   }
 
+  // Nothing else is added or lost.
+  claim every other: SheetId {
+    @sheets.has(other)
+      == ((other != sheet and (old @sheets).has(other))
+        or (replacements.has(other) and (old @sheets).has(sheet)))
+  }
+
+  // A sheet is owed for construction just if it was before, or it replaces one that had to be.
+  claim every other: SheetId {
+    @of(other).replaces_construction
+      == ((other != sheet and (old self).of(other).replaces_construction)
+        or (replacements.has(other) and (old self).of(sheet).needs_construction()))
+  }
+
   given_up = @sheets.swap_remove(sheet) else return
   for replacement in replacements {
     edit holding = @sheets.get_or_insert(replacement, Holding {})

@@ -37,6 +37,12 @@ pub fn Register.release(edit self, sheet: SheetId, revision: Revision) {
     other == sheet or @latest.get(other) == (old @latest).get(other)
   }
 
+  // Only a new revision of a retired sheet is refused.
+  claim fails
+    == (@retired.has(sheet)
+      and not ((old @latest).get(sheet) is some(before) and not revision.is_later_than(before)))
+  claim identical(@retired, old @retired)
+
   if @latest.get(sheet) is some(latest) and not revision.is_later_than(latest) { return }
   if @is_retired(sheet) { fail Refusal.already_retired(sheet) }
   @latest[sheet] = revision
@@ -44,6 +50,24 @@ pub fn Register.release(edit self, sheet: SheetId, revision: Revision) {
 
 // Every successor has to be in use, so a sheet can never lead back to itself.
 pub fn Register.retire(edit self, sheet: SheetId, take successors: List<SheetId>) {
+  claim fails
+    == ((old @retired).has(sheet)
+      or (old successors).any(next => next == sheet or (old @retired).has(next)))
+  claim if fails { identical(self, old self) } else { @retired.get(sheet) == old successors }
+  claim identical(@latest, old @latest)
+  claim every other: SheetId {
+    other == sheet or @retired.get(other) == (old @retired).get(other)
+  }
+
+  // Its successors take its place as replacements, for it and for every sheet that led to it.
+  claim if succeeds {
+    every from: SheetId, next: SheetId {
+      @is_replacement(from, next)
+        == ((next != sheet and (old self).is_replacement(from, next))
+          or ((old self).is_replacement(from, sheet) and (old successors).has(next)))
+    }
+  }
+
   if @is_retired(sheet) { fail Refusal.already_retired(sheet) }
   for successor in successors {
     if successor == sheet { fail Refusal.own_successor(sheet) }
@@ -51,6 +75,7 @@ pub fn Register.retire(edit self, sheet: SheetId, take successors: List<SheetId>
   }
 
   @retired[sheet] = successors
+  proof replacements_after_retiring(old self, self, sheet)
 }
 
 // Whether `to` comes from `from` by at most this many splits.

@@ -68,3 +68,59 @@ proof fn has_no_descendants(register: Register, sheet: SheetId, splits: Int) {
 
   if splits > 0 { has_no_descendants(register, sheet, splits - 1) }
 }
+
+// Whether `after` has the splits of `before`, and one more of this sheet into sheets in use.
+spec fn retires(before: Register, after: Register, sheet: SheetId) -> Bool {
+  not before.retired.has(sheet)
+    and after.retired.get(sheet) is some(successors)
+    and (every next in successors { not after.retired.has(next) })
+    and every other: SheetId {
+      other == sheet or after.retired.get(other) == before.retired.get(other)
+    }
+}
+
+proof fn descent_after_retiring(before: Register, after: Register, sheet: SheetId, splits: Int) {
+  require retires(before, after, sheet)
+  claim every from: SheetId, to: SheetId {
+    after.descends_within(from, to, splits)
+      == (before.descends_within(from, to, splits)
+        or (splits > 0
+          and before.descends_within(from, sheet, splits - 1)
+          and after.retired[sheet].has(to)))
+  }
+
+  decreases splits
+
+  if splits > 0 { descent_after_retiring(before, after, sheet, splits - 1) }
+}
+
+proof fn replacements_after_retiring(before: Register, after: Register, sheet: SheetId) {
+  require retires(before, after, sheet)
+  claim every from: SheetId, to: SheetId {
+    after.descends(from, to)
+      == (before.descends(from, to)
+        or (before.descends(from, sheet) and after.retired[sheet].has(to)))
+  }
+
+  prove every from: SheetId, to: SheetId, splits: Splits {
+    if before.descends_within(from, to, splits.count) { after.descends(from, to) }
+  } by {
+    descent_after_retiring(before, after, sheet, splits.count)
+  }
+
+  prove every from: SheetId, to: SheetId, splits: Splits {
+    if after.descends_within(from, to, splits.count) {
+      before.descends(from, to) or (before.descends(from, sheet) and after.retired[sheet].has(to))
+    }
+  } by {
+    descent_after_retiring(before, after, sheet, splits.count)
+    spec fewer = Splits { count: splits.count - 1 }
+    prove if before.descends_within(from, sheet, fewer.count) { before.descends(from, sheet) }
+  }
+
+  prove every from: SheetId, to: SheetId {
+    if before.descends(from, sheet) and after.retired[sheet].has(to) { after.descends(from, to) }
+  } by {
+    successors_descend(after, from, sheet)
+  }
+}
