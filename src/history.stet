@@ -16,6 +16,9 @@ pub type History {
   pub readonly holdings: List<Holdings> = [],  // One for each of `recipients`.
   open: OpenTransmittal? = none,
 }
+  // Whatever is logged, nobody stops being due the successors of a drawing that they were sent, and
+  // a construction drawing's are due for construction.
+  claim every holdings in @holdings { holdings.forget_nothing(@register) }
 
 // The transmittal whose lines are being read.
 type OpenTransmittal { number: Text, recipients: Set<Size> = Set(), listed: Set<SheetId> = Set() }
@@ -92,9 +95,41 @@ fn History.add_recipient(edit self, name: Str) {
   @holdings.grow_to(@recipients.spellings.size, Holdings.new())
 }
 
+// Whether this recipient is on the open transmittal.
+spec fn History.is_addressed(self, recipient: Size) -> Bool {
+  @open is some(open) and open.recipients.has(recipient)
+}
+
 fn History.send_sheet(edit self, name: Str, label: Str) {
+  // The drawing that the line names goes to the transmittal's recipients, and to nobody else.
+  claim if succeeds {
+    @holdings.size == old @holdings.size
+      and @sheets.find(name) is some(sheet)
+      and @scheme.revision(label) is some(revision)
+      and every recipient, before in old @holdings {
+        if (old self).is_addressed(recipient) {
+          @holdings[recipient].ever_sent == before.ever_sent + [(SheetId(sheet), revision)]
+        } else {
+          identical(@holdings[recipient], before)
+        }
+      }
+  }
+
   (sheet, revision) = @release(name, label)
-  for recipient in @enclose(sheet) { @holdings[recipient].receive(sheet, revision) }
+  recipients = @enclose(sheet)
+  for at, recipient in recipients {
+    invariant @holdings.size == old @holdings.size
+    invariant every other, before in old @holdings {
+      if recipients[..at].has(other) {
+        @holdings[other].ever_sent == before.ever_sent + [(sheet, revision)]
+      } else {
+        identical(@holdings[other], before)
+      }
+    }
+
+    prove not recipients[..at].has(recipient)
+    @holdings[recipient].receive(sheet, revision)
+  }
 }
 
 fn History.send_notice(edit self, name: Str) {
@@ -109,6 +144,11 @@ fn History.send_notice(edit self, name: Str) {
 
 // Lists the sheet in the open transmittal, and returns who it goes to.
 fn History.enclose(edit self, sheet: SheetId) -> List<Size> {
+  claim if succeeds {
+    result.all_distinct(recipient => recipient)
+      and every recipient: Size { result.has(recipient) == (old self).is_addressed(recipient) }
+  }
+
   edit open = @open else fail outside_transmittal()
   if open.recipients.is_empty() {
     fail Mistake { message: "transmittal {open.number} has no recipients" }

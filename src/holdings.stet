@@ -1,6 +1,6 @@
 // What one recipient holds, and how transmittals change that.
 import ./register { Register, SheetId }
-import ./revisions { Revision }
+import ./revisions { Revision, Stage }
 
 // What a recipient has of one sheet. With no drawing, the sheet is only promised: a notice has
 // named it as a replacement, but it hasn't been sent.
@@ -10,7 +10,14 @@ pub data Holding {
   replaces_construction: Bool = false,
 }
 
-pub type Holdings { pub readonly sheets: Map<SheetId, Holding> = Map() }
+pub type Holdings {
+  pub readonly sheets: Map<SheetId, Holding> = Map(),
+  pub readonly ever_sent: ProofOnly<List<(SheetId, Revision)>> = proof_only([]),
+}
+  // They're never thought to have a drawing that they weren't sent.
+  claim every sheet, holding in @sheets {
+    if holding.drawing is some(revision) { @ever_sent.has((sheet, revision)) }
+  }
 
 // Whether only a construction drawing will do.
 pub fn Holding.needs_construction(self) -> Bool {
@@ -30,6 +37,23 @@ pub fn Holdings.new() -> Holdings { Holdings {} }
 
 // What they have of a sheet, which may be nothing.
 pub spec fn Holdings.of(self, sheet: SheetId) -> Holding { @sheets.get(sheet) else Holding {} }
+
+// Whether they hold or are promised `next`, or a sheet that it will replace. For the construction
+// stage, that has to be a holding that no draft can replace.
+pub spec fn Holdings.lead_to(self, register: Register, next: SheetId, stage: Stage) -> Bool {
+  any sheet, holding in @sheets {
+    register.is_replacement(sheet, next) and (stage == :draft or holding.needs_construction())
+  }
+}
+
+// Whether they have, or are still due, every replacement of every drawing that they were ever sent.
+pub spec fn Holdings.forget_nothing(self, register: Register) -> Bool {
+  every sheet: SheetId, revision: Revision, next: SheetId {
+    if @ever_sent.has((sheet, revision)) and register.is_replacement(sheet, next) {
+      @lead_to(register, next, revision.stage)
+    }
+  }
+}
 
 // Whether they have neither this revision of the sheet nor a later one.
 pub fn Holdings.lacks(self, sheet: SheetId, revision: Revision) -> Bool {
@@ -54,6 +78,12 @@ pub fn Holdings.receive(edit self, sheet: SheetId, revision: Revision) {
     other == sheet or @sheets.get(other) == (old @sheets).get(other)
   }
 
+  claim @ever_sent == old @ever_sent + [(sheet, revision)]
+  claim every register: Register {
+    if (old self).forget_nothing(register) { @forget_nothing(register) }
+  }
+
+  @ever_sent = proof_only(@ever_sent + [(sheet, revision)])
   edit holding = @sheets.get_or_insert(sheet, Holding {})
   if holding.is_behind(revision) { holding.drawing = revision }
 }
@@ -83,6 +113,19 @@ pub fn Holdings.receive_notice(edit self, sheet: SheetId, replacements: Set<Shee
     @of(other).replaces_construction
       == ((other != sheet and (old self).of(other).replaces_construction)
         or (replacements.has(other) and (old self).of(sheet).needs_construction()))
+  }
+
+  claim @ever_sent == old @ever_sent
+  claim every register: Register {
+    if (old self).forget_nothing(register) and every next: SheetId {
+      replacements.has(next) == register.is_replacement(sheet, next)
+    } {
+      @forget_nothing(register)
+    }
+  } by {
+    prove every next in replacements { register.is_replacement(next, next) } by {
+      register.descends_from_itself(next)
+    }
   }
 
   given_up = @sheets.swap_remove(sheet) else return

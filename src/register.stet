@@ -42,10 +42,14 @@ pub fn Register.release(edit self, sheet: SheetId, revision: Revision) {
     == (@retired.has(sheet)
       and not ((old @latest).get(sheet) is some(before) and not revision.is_later_than(before)))
   claim identical(@retired, old @retired)
+  claim every from: SheetId, next: SheetId {
+    @is_replacement(from, next) == (old self).is_replacement(from, next)
+  }
 
   if @latest.get(sheet) is some(latest) and not revision.is_later_than(latest) { return }
   if @is_retired(sheet) { fail Refusal.already_retired(sheet) }
   @latest[sheet] = revision
+  proof same_descendants(old self, self)
 }
 
 // Every successor has to be in use, so a sheet can never lead back to itself.
@@ -104,7 +108,7 @@ pub fn Register.replacements(self, sheet: SheetId) -> Set<SheetId> {
   claim every next: SheetId { result.has(next) == @is_replacement(sheet, next) }
 
   var found = Set<SheetId>(), seen = Set<SheetId>(), pending: List<SheetId> = [sheet]
-  proof descends_from_itself(self, sheet)
+  proof @descends_from_itself(sheet)
   while pending.pop() is some(next) {
     invariant every other in pending { @descends(sheet, other) }
     invariant every other in found { @is_replacement(sheet, other) }

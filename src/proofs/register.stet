@@ -1,9 +1,7 @@
 // Lemmas about which sheets descend from which.
 part of register
 
-proof fn descends_from_itself(register: Register, sheet: SheetId) {
-  claim register.descends(sheet, sheet)
-}
+pub proof fn Register.descends_from_itself(self, sheet: SheetId) { claim @descends(sheet, sheet) }
 
 proof fn successors_descend(register: Register, sheet: SheetId, parent: SheetId) {
   require register.descends(sheet, parent), register.retired.has(parent)
@@ -123,4 +121,27 @@ proof fn replacements_after_retiring(before: Register, after: Register, sheet: S
   } by {
     successors_descend(after, from, sheet)
   }
+}
+
+// Descent depends on the splits alone.
+proof fn same_descendants(a: Register, b: Register) {
+  require identical(a.retired, b.retired)
+  claim every from: SheetId, to: SheetId { a.descends(from, to) == b.descends(from, to) }
+
+  prove every from: SheetId, to: SheetId, splits: Splits {
+    a.descends_within(from, to, splits.count) == b.descends_within(from, to, splits.count)
+  } by {
+    same_descendants_within(a, b, splits.count)
+  }
+}
+
+proof fn same_descendants_within(a: Register, b: Register, splits: Int) {
+  require identical(a.retired, b.retired)
+  claim every from: SheetId, to: SheetId {
+    a.descends_within(from, to, splits) == b.descends_within(from, to, splits)
+  }
+
+  decreases splits
+
+  if splits > 0 { same_descendants_within(a, b, splits - 1) }
 }
