@@ -9,6 +9,7 @@ import ./lines { Mistake }
 import ./packets
 import ./report
 import ./scheme { Scheme }
+import ./standing { all_current, has_every_replacement, must_wait }
 import ./writing
 
 // Finds who holds an outdated drawing, and writes the transmittals that bring them up to date.
@@ -78,7 +79,23 @@ fn print(text: Str) {
 }
 
 fn check(history: History, options: Check) -> Outcome {
-  found = report.findings(history, standing => options.all or standing is not :current)
+  spec is_settled = every holdings in history.holdings { all_current(history.register, holdings) }
+  claim if succeeds {
+    result == if is_settled { :up_to_date } else { :outstanding }
+  }
+
+  // It never passes while anyone lacks a replacement for a drawing that they were once sent.
+  claim if succeeds and result == :up_to_date {
+    every holdings in history.holdings { has_every_replacement(history.register, holdings) }
+  } by {
+    prove every holdings in history.holdings {
+      has_every_replacement(history.register, holdings)
+    } by {
+      standing.nothing_is_missing(history.register, holdings)
+    }
+  }
+
+  found = report.findings(history, if options.all { :all } else { :outstanding })
   print(
     if found.is_empty() { "Everyone is up to date.\n" } else { report.table_of(history, found) }
   )
@@ -92,10 +109,18 @@ fn today() -> time.Date {
 
 // Only the transmittals go to standard output, so that it can be added to the history.
 fn update(history: History, options: Update) -> Outcome {
+  spec someone_waits = any holdings in history.holdings {
+    any sheet, _ in holdings.sheets { must_wait(history.register, holdings, sheet) }
+  }
+
+  claim if succeeds {
+    result == if someone_waits { :outstanding } else { :up_to_date }
+  }
+
   planned = packets.plan(history.register, history.holdings)
   print(writing.transmittals(history, planned, options.date else today()))
 
-  waiting = report.findings(history, standing => standing is :waiting(_))
+  waiting = report.findings(history, :waiting)
   if waiting.is_empty() { return :up_to_date }
   io.print_error("These can't be replaced yet:\n{report.table_of(history, waiting).trim_end()}")
   :outstanding

@@ -343,7 +343,7 @@ test "the transmittals are the model's, and logging them leaves nothing to send"
 // Compares the program with the model now, and after each order of these lines that's allowed.
 fn Model.expect_every_order(self, pending: [Text]) {
   history = replayed(@text)
-  expect report.table_of(history, report.findings(history, _ => true)) == table_of(@rows())
+  expect report.table_of(history, report.findings(history, :all)) == table_of(@rows())
   expect program_output(@text) == @transmittals("2026-01-06")
   for line in pending {
     if line == "notice S2" and not @is_retired(2) { continue }

@@ -1,20 +1,76 @@
 // The table of who holds what, for people to read.
 import unicode
 import ./history { History }
-import ./holdings { Holding }
-import ./register { SheetId }
-import ./standing { Standing, standing_of }
+import ./holdings { Holding, Holdings }
+import ./register { Register, SheetId }
+import ./standing { Standing, is_current, must_wait, standing_of }
 
 pub data Finding { recipient: Size, sheet: SheetId, holding: Holding, standing: Standing }
 
-// Lists the holdings whose standing is wanted, in the order that their names first appear.
-pub fn findings(history: History, is_wanted: fn(Standing) -> Bool) -> List<Finding> {
+pub type Selection = all | outstanding | waiting
+
+table is_wanted(selection: Selection, standing: Standing) -> Bool {
+  :all         | _           => true
+  :outstanding | :current    => false
+  :outstanding | _           => true
+  :waiting     | :waiting(_) => true
+  :waiting     | _           => false
+}
+
+pub spec fn Selection.has(self, register: Register, holdings: Holdings, sheet: SheetId) -> Bool {
+  holdings.sheets.has(sheet) and match self {
+    :all => true
+    :outstanding => not is_current(register, holdings, sheet)
+    :waiting => must_wait(register, holdings, sheet)
+  }
+}
+
+pub spec fn lists(found: [Finding], recipient: Int, sheet: SheetId) -> Bool {
+  any finding in found { finding.recipient == recipient and finding.sheet == sheet }
+}
+
+pub spec fn Finding.is_right(self, history: History, selection: Selection) -> Bool {
+  history.holdings.get(@recipient) is some(holdings)
+    and selection.has(history.register, holdings, @sheet)
+    and holdings.sheets.get(@sheet) == @holding
+    and (@standing is :current) == is_current(history.register, holdings, @sheet)
+    and (@standing is :waiting(_)) == must_wait(history.register, holdings, @sheet)
+}
+
+// Lists the holdings that are selected, in the order that their names first appear.
+pub fn findings(history: History, selection: Selection) -> List<Finding> {
+  claim every finding in result { finding.is_right(history, selection) }
+  claim every recipient, holdings in history.holdings {
+    every sheet: SheetId {
+      if selection.has(history.register, holdings, sheet) { lists(result, recipient, sheet) }
+    }
+  }
+
   var found = List<Finding>()
   for recipient, holdings in history.holdings {
-    for sheet in holdings.sheets.keys().sorted() {
+    invariant every finding in found { finding.is_right(history, selection) }
+    invariant every done in 0..recipient {
+      every sheet: SheetId {
+        if selection.has(history.register, history.holdings[done], sheet) {
+          lists(found, done, sheet)
+        }
+      }
+    }
+
+    spec before = found
+    sheets = holdings.sheets.keys().sorted()
+    for at, sheet in sheets {
+      invariant every finding in found { finding.is_right(history, selection) }
+      invariant before.is_prefix_of(found)
+      invariant every done in sheets[..at] {
+        if selection.has(history.register, holdings, done) { lists(found, recipient, done) }
+      }
+
       holding = holdings.sheets[sheet]
       standing = standing_of(history.register, holdings, sheet)
-      if is_wanted(standing) { found.push(Finding { recipient, sheet, holding, standing }) }
+      if is_wanted(selection, standing) {
+        found.push(Finding { recipient, sheet, holding, standing })
+      }
     }
   }
 

@@ -31,9 +31,20 @@ pub spec fn holds_up(
       or (owed.replaces_construction and owed.is_behind(latest)))
 }
 
+// Whether they have the latest revision of a sheet that's in use, and it isn't a draft in place of
+// a construction drawing.
+pub spec fn is_current(register: Register, holdings: Holdings, sheet: SheetId) -> Bool {
+  not register.retired.has(sheet)
+    and register.latest.get(sheet) is some(latest)
+    and holdings.of(sheet).drawing is some(held)
+    and not latest.is_later_than(held)
+    and (latest.stage == :construction or not holdings.of(sheet).needs_construction())
+}
+
 // They have to hold the sheet, or have been promised it.
 pub fn standing_of(register: Register, holdings: Holdings, sheet: SheetId) -> Standing {
   claim (result is :waiting(_)) == must_wait(register, holdings, sheet)
+  claim (result is :current) == is_current(register, holdings, sheet)
   claim match result {
     :current => not register.retired.has(sheet)
       and register.latest.get(sheet) is some(latest)
@@ -72,4 +83,33 @@ fn is_ready(register: Register, holdings: Holdings, sheet: SheetId, replaced: Ho
   if replaced.needs_construction() { return false }
   owed = holdings.sheets.get(sheet) else return true
   not (owed.replaces_construction and owed.is_behind(latest))
+}
+
+pub spec fn all_current(register: Register, holdings: Holdings) -> Bool {
+  every sheet, _ in holdings.sheets { is_current(register, holdings, sheet) }
+}
+
+// Whether, for each drawing that they were ever sent, they were sent and still hold the latest
+// revision of every sheet that replaces it, and none is a draft in place of a construction drawing.
+pub spec fn has_every_replacement(register: Register, holdings: Holdings) -> Bool {
+  every sheet: SheetId, sent: Revision, next: SheetId {
+    if holdings.ever_sent.has((sheet, sent)) and register.is_replacement(sheet, next) {
+      register.latest.get(next) is some(latest)
+        and holdings.of(next).drawing is some(held)
+        and holdings.ever_sent.has((next, held))
+        and not latest.is_later_than(held)
+        and (sent.stage == :draft or held.stage == :construction)
+    }
+  }
+}
+
+pub proof fn nothing_is_missing(register: Register, holdings: Holdings) {
+  require holdings.forget_nothing(register), all_current(register, holdings)
+  claim has_every_replacement(register, holdings)
+
+  prove every sheet: SheetId, next: SheetId {
+    if holdings.sheets.has(sheet) and register.is_replacement(sheet, next) { next == sheet }
+  } by {
+    register.replaces_itself(sheet)
+  }
 }
