@@ -1,7 +1,9 @@
 // Works out what to send to whom.
-import ./holdings { Holdings }
+part proofs/packets
+
+import ./holdings { Holding, Holdings }
 import ./register { Register, SheetId }
-import ./standing { must_wait, standing_of }
+import ./standing { holds_up, is_current, must_wait, standing_of }
 
 // What one recipient is handed: sheets at their latest revisions, and notices for retired sheets.
 // Both lists are sorted, so that packets with the same contents are equal.
@@ -46,6 +48,13 @@ pub fn packet_for(register: Register, holdings: Holdings) -> Packet {
   claim every next: SheetId { result.sheets.has(next) == needs(register, holdings, next) }
   claim every sheet: SheetId {
     result.notices.has(sheet) == needs_notice(register, holdings, sheet)
+  }
+
+  claim result.is_empty() == every sheet: SheetId {
+    not needs(register, holdings, sheet) and not needs_notice(register, holdings, sheet)
+  } by {
+    prove if result.sheets.size > 0 { needs(register, holdings, result.sheets[0]) }
+    prove if result.notices.size > 0 { needs_notice(register, holdings, result.notices[0]) }
   }
 
   claim result.sheets.all_distinct(sheet => sheet) and result.notices.all_distinct(sheet => sheet)

@@ -1,0 +1,151 @@
+// Proves that one round of packets is enough.
+part of packets
+
+// What someone holds once their packet is logged. The program doesn't call this: it makes the calls
+// that replaying the packet's lines does, so that there can be claims about them.
+pub fn after_logging(register: Register, holdings: Holdings) -> Holdings {
+  // There's nothing more to send.
+  claim if packet_for(register, result) returns left { left.is_empty() }
+
+  // What was waiting still is, and all else is current.
+  claim every sheet: SheetId {
+    if holdings.sheets.has(sheet) and must_wait(register, holdings, sheet) {
+      result.sheets.has(sheet) and must_wait(register, result, sheet)
+    } else {
+      not result.sheets.has(sheet) or is_current(register, result, sheet)
+    }
+  }
+
+  packet = packet_for(register, holdings)
+  with_sheets = after_sheets(register, holdings, packet.sheets)
+  logged = after_notices(register, with_sheets, packet.notices)
+  proof delivery_settles(register, holdings, logged)
+  logged
+}
+
+fn after_sheets(register: Register, before: Holdings, sheets: [SheetId]) -> Holdings {
+  claim got_sheets(register, before, result, sheets)
+
+  var after = copy before
+  for at, sheet in sheets {
+    invariant got_sheets(register, before, after, sheets[..at])
+
+    after.receive(sheet, register.latest[sheet])
+  }
+
+  after
+}
+
+spec fn got_sheets(
+  register: Register,
+  before: Holdings,
+  after: Holdings,
+  sheets: [SheetId],
+) -> Bool {
+  every sheet: SheetId {
+    if sheets.has(sheet) and not has_latest(register, before, sheet) {
+      after.sheets.get(sheet) == Holding { ..before.of(sheet), drawing: register.latest.get(sheet) }
+    } else {
+      after.sheets.get(sheet) == before.sheets.get(sheet)
+    }
+  }
+}
+
+fn after_notices(register: Register, before: Holdings, notices: [SheetId]) -> Holdings {
+  proved require every sheet in notices { is_replaced(register, before, sheet) }
+  claim got_notices(register, before, result, notices)
+
+  var after = copy before
+  for at, sheet in notices {
+    invariant got_notices(register, before, after, notices[..at])
+
+    after.receive_notice(sheet, register.replacements(sheet))
+  }
+
+  after
+}
+
+// Whether the sheet is retired, and they have every replacement, each of which is fit to be one.
+spec fn is_replaced(register: Register, holdings: Holdings, sheet: SheetId) -> Bool {
+  register.retired.has(sheet) and every next: SheetId {
+    if register.is_replacement(sheet, next) {
+      holdings.sheets.has(next)
+        and (is_for_construction(register, next) or not holdings.of(sheet).needs_construction())
+    }
+  }
+}
+
+spec fn got_notices(
+  register: Register,
+  before: Holdings,
+  after: Holdings,
+  notices: [SheetId],
+) -> Bool {
+  every sheet: SheetId {
+    if notices.has(sheet) {
+      not after.sheets.has(sheet)
+    } else if is_for_construction(register, sheet) and not register.retired.has(sheet) {
+      after.sheets.has(sheet) == before.sheets.has(sheet)
+        and after.of(sheet).drawing == before.of(sheet).drawing
+    } else {
+      after.sheets.get(sheet) == before.sheets.get(sheet)
+    }
+  }
+}
+
+// How the whole packet changes their holding of one sheet.
+spec fn is_delivered(
+  register: Register,
+  before: Holdings,
+  after: Holdings,
+  sheet: SheetId,
+) -> Bool {
+  if needs_notice(register, before, sheet) { return not after.sheets.has(sheet) }
+  is_sent = needs(register, before, sheet)
+  after.sheets.has(sheet) == (is_sent or before.sheets.has(sheet))
+    and after.of(sheet).drawing
+      == (if is_sent { register.latest.get(sheet) } else { before.of(sheet).drawing })
+    and (after.of(sheet).replaces_construction == before.of(sheet).replaces_construction
+      or (is_for_construction(register, sheet) and not register.retired.has(sheet)))
+}
+
+proof fn delivery_settles(register: Register, before: Holdings, after: Holdings) {
+  require every sheet: SheetId { is_delivered(register, before, after, sheet) }
+  claim every sheet: SheetId {
+    must_wait(register, after, sheet) == must_wait(register, before, sheet)
+  }
+
+  claim every sheet, _ in after.sheets {
+    must_wait(register, after, sheet) or is_current(register, after, sheet)
+  }
+
+  claim every sheet: SheetId {
+    not needs(register, after, sheet) and not needs_notice(register, after, sheet)
+  }
+
+  prove every sheet: SheetId, next: SheetId {
+    if register.is_replacement(sheet, next) and not needs_notice(register, before, sheet) {
+      holds_up(register, after, sheet, next) == holds_up(register, before, sheet, next)
+    }
+  } by {
+    prove is_delivered(register, before, after, sheet)
+    prove is_delivered(register, before, after, next)
+    if not register.retired.has(sheet) { register.replaces_itself(sheet) }
+  }
+
+  prove every sheet: SheetId {
+    must_wait(register, after, sheet) == must_wait(register, before, sheet)
+  }
+
+  prove every sheet: SheetId {
+    if after.sheets.has(sheet) and not must_wait(register, after, sheet) {
+      is_current(register, after, sheet)
+        and every next: SheetId { register.is_replacement(sheet, next) == (next == sheet) }
+    }
+  } by {
+    prove is_delivered(register, before, after, sheet)
+    register.replaces_itself(sheet)
+    prove register.is_replacement(sheet, sheet)
+    prove not holds_up(register, after, sheet, sheet)
+  }
+}
