@@ -8,13 +8,27 @@ pub data Numbered { prefix: Text, number: Int, width: Size }
 
 // Returns none if the label doesn't end in a digit.
 pub fn Numbered.read(label: Str) -> Numbered? {
+  claim if result is some(found) {
+    label.size == found.prefix.size + found.width
+      and label.starts_with(found.prefix)
+      and parsed_int(label.bytes[found.prefix.size..]) == found.number
+  }
+
   width = min(label.size - label.trim_end_chars(digits).size, max_digits)
   start = label.size - width
   Numbered { prefix: label[..start], number: try label[start..].to_int(), width }
 }
 
 // Writes another number in the same style.
-pub fn Numbered.label_for(self, number: Int) -> Text { "{@prefix}{number.zero_pad(@width)}" }
+pub fn Numbered.label_for(self, number: Int) -> Text {
+  claim result == @spelling(number)
+
+  "{@prefix}{number.zero_pad(@width)}"
+}
+
+pub spec fn Numbered.spelling(self, number: Int) -> [u8] {
+  @prefix.bytes + zero_padded(number, @width)
+}
 
 const digits = ascii_set("0123456789")
 

@@ -2,6 +2,8 @@
 //
 //     draft A..H J..N P..Z
 //     construction 0..99
+part proofs/scheme
+
 import ./lines { Mistake }
 import ./numbering { Numbered }
 import ./revisions { Revision, Stage }
@@ -10,6 +12,49 @@ import ./revisions { Revision, Stage }
 type Series = single(Text) | numbers(first: Numbered, last: Int)
 
 pub type Scheme { series: List<(Stage, Series)> = [] }
+  // Drafts come first.
+  claim every later in 0..@series.size {
+    every earlier in 0..later {
+      @series[earlier].0 == :draft or @series[later].0 == :construction
+    }
+  }
+
+// Every label in the order that it was declared, with the ranges written out.
+pub spec fn Scheme.labels(self) -> [[u8]] { labels_of(@series) }
+
+spec fn labels_of(series: [(Stage, Series)]) -> [[u8]] {
+  series.flat_map(entry => entry.1.labels())
+}
+
+spec fn Series.labels(self) -> [[u8]] {
+  match self {
+    :single(label) => [label.bytes]
+    :numbers(first, last) =>
+      range_list(first.number, last + 1).map(number => first.spelling(number))
+  }
+}
+
+spec fn Series.start(self) -> Int {
+  if self is :numbers(first, _) { first.number } else { 0 }
+}
+
+// Where the revision is in `labels`, or none if it isn't one of this scheme's.
+pub spec fn Scheme.place(self, revision: Revision) -> Int? {
+  (stage, series) = try @series.get(revision.series)
+  offset = revision.number - series.start()
+  if stage != revision.stage or not 0 <= offset < series.labels().size { return none }
+  labels_of(@series[..revision.series]).size + offset
+}
+
+// One revision is later than another just if the scheme declares it later.
+pub proof fn Scheme.order_is_declared(self, a: Revision, b: Revision) {
+  claim if @place(a) is some(first) and @place(b) is some(second) {
+    a.is_later_than(b) == (first > second)
+  }
+
+  if a.series < b.series < @series.size { earlier_series_end_first(@series, a.series, b.series) }
+  if b.series < a.series < @series.size { earlier_series_end_first(@series, b.series, a.series) }
+}
 
 pub fn Scheme.new() -> Scheme { Scheme {} }
 
@@ -35,7 +80,15 @@ pub fn Scheme.declare(edit self, words: [Str]) {
 
 // Returns none if the scheme has no revision that's spelled just so.
 pub fn Scheme.revision(self, label: Str) -> Revision? {
+  claim (result is not none) == @labels().has(label.bytes)
+  claim if result is some(revision) {
+    @place(revision) is some(place) and @labels().get(place) == label.bytes
+  }
+
   for at, (stage, series) in @series {
+    invariant not labels_of(@series[..at]).has(label.bytes)
+
+    proof labels_around(@series, at)
     if series.number_of(label) is some(number) { return Revision { stage, series: at, number } }
   }
 
@@ -44,6 +97,10 @@ pub fn Scheme.revision(self, label: Str) -> Revision? {
 
 // The revision has to come from this scheme.
 pub fn Scheme.label(self, revision: Revision) -> Text {
+  claim if @place(revision) is some(place) { @labels().get(place) == result.bytes } by {
+    labels_around(@series, revision.series)
+  }
+
   match @series[revision.series].1 {
     :single(label) => label
     :numbers(first, _) => first.label_for(revision.number)
@@ -51,6 +108,9 @@ pub fn Scheme.label(self, revision: Revision) -> Text {
 }
 
 fn Scheme.add(edit self, stage: Stage, series: Series) {
+  proved require stage == :construction or @series.last() is not some((:construction, _))
+  claim if succeeds { @series == old @series + [(stage, series)] }
+
   for (_, earlier) in @series {
     if shared_label(earlier, series) is some(label) {
       fail Mistake { message: "revision {label} is declared twice" }
@@ -85,9 +145,15 @@ fn number_range(from: Str, to: Str) -> List<Series>? {
 
 // Returns the label's number in this series, or none if it isn't in it.
 fn Series.number_of(self, label: Str) -> Int? {
+  claim match result {
+    some(number) => @labels().get(number - @start()) == label.bytes
+    none => not @labels().has(label.bytes)
+  }
+
   match self {
     :single(only) => if label == only { 0 } else { none }
     :numbers(first, last) => {
+      proof spellings_read_back(first, last, label)
       number = try (try label.strip_prefix(first.prefix)).to_int()
       if first.number <= number <= last and first.label_for(number) == label {
         number
