@@ -14,6 +14,12 @@ pub fn Numbered.read(label: Str) -> Numbered? {
       and parsed_int(label.bytes[found.prefix.size..]) == found.number
   }
 
+  // The number is all of the label's last digits, up to the limit.
+  claim if result is some(found) {
+    (every at in found.prefix.size..label.size { '0' <= label[at] <= '9' })
+      and (found.width == max_digits or found.prefix.bytes.last() is not some('0'..='9'))
+  }
+
   width = min(label.size - label.trim_end_chars(digits).size, max_digits)
   start = label.size - width
   Numbered { prefix: label[..start], number: try label[start..].to_int(), width }

@@ -60,8 +60,43 @@ pub fn Scheme.new() -> Scheme { Scheme {} }
 
 pub fn Scheme.is_empty(self) -> Bool { @series.is_empty() }
 
+// The labels that one word of the scheme stands for, if it's accepted.
+spec fn labels_in(word: Str) -> [[u8]] {
+  (from, some(to)) = word.cut_text("..") else return [word.bytes]
+  if is_letter_range(from, to) {
+    letters_between(from[0], to[0])
+  } else {
+    numbers_between(from, to)
+  }
+}
+
+spec fn is_letter_range(from: [u8], to: [u8]) -> Bool {
+  from.size == 1
+    and to.size == 1
+    and ('A' <= from[0] <= to[0] <= 'Z' or 'a' <= from[0] <= to[0] <= 'z')
+}
+
+spec fn letters_between(first: u8, last: u8) -> [[u8]] {
+  range_list(first, last + 1).map(letter => [u8.wrap(letter)])
+}
+
+spec fn numbers_between(from: Str, to: Str) -> [[u8]] {
+  first = Numbered.read(from) else return []
+  last = Numbered.read(to) else return []
+  range_list(first.number, last.number + 1).map(number => first.spelling(number))
+}
+
 // Adds the revisions on one line of the scheme's file.
 pub fn Scheme.declare(edit self, words: [Str]) {
+  // The line's labels go after the others, from left to right, and are of the stage that it names.
+  claim if succeeds and words.size > 0 {
+    @labels() == (old self).labels() + words[1..].flat_map(word => labels_in(word))
+      and (old @series).is_prefix_of(@series)
+      and every at in (old @series.size)..@series.size {
+        Stage.from_name(words[0]) == @series[at].0
+      }
+  }
+
   keyword = words.first() else return
   stage = Stage.from_name(keyword)
     else fail Mistake { message: "expected draft or construction, but found {keyword}" }
@@ -73,8 +108,11 @@ pub fn Scheme.declare(edit self, words: [Str]) {
     fail Mistake { message: "drafts have to come before construction revisions" }
   }
 
-  for word in words[1..] {
-    for series in read_series(word) { @add(stage, series) }
+  for at, word in words[1..] {
+    invariant @labels() == (old self).labels() + words[1..][..at].flat_map(done => labels_in(done))
+    invariant extends(old @series, @series, stage)
+
+    @add_all(stage, read_series(word))
   }
 }
 
@@ -107,6 +145,27 @@ pub fn Scheme.label(self, revision: Revision) -> Text {
   }
 }
 
+fn Scheme.add_all(edit self, stage: Stage, added: [Series]) {
+  proved require stage == :construction or @series.last() is not some((:construction, _))
+  claim if succeeds {
+    @labels() == (old self).labels() + added.flat_map(series => series.labels())
+  }
+
+  claim if succeeds { extends(old @series, @series, stage) }
+
+  for at, series in added {
+    invariant @labels() == (old self).labels() + added[..at].flat_map(done => done.labels())
+    invariant extends(old @series, @series, stage)
+
+    @add(stage, series)
+  }
+}
+
+// Whether `after` has the series of `before`, and then only some of this stage.
+spec fn extends(before: [(Stage, Series)], after: [(Stage, Series)], stage: Stage) -> Bool {
+  before.is_prefix_of(after) and every at in before.size..after.size { after[at].0 == stage }
+}
+
 fn Scheme.add(edit self, stage: Stage, series: Series) {
   proved require stage == :construction or @series.last() is not some((:construction, _))
   claim if succeeds { @series == old @series + [(stage, series)] }
@@ -122,6 +181,10 @@ fn Scheme.add(edit self, stage: Stage, series: Series) {
 
 // Reads one label, a range of letters such as A..H, or a range of numbers such as C01..C99.
 fn read_series(word: Str) -> List<Series> {
+  claim if succeeds {
+    result.flat_map(series => series.labels()) == labels_in(word)
+  }
+
   (from, some(to)) = word.cut_text("..") else return [:single(word)]
   letter_range(from, to)
     else number_range(from, to)
@@ -129,14 +192,28 @@ fn read_series(word: Str) -> List<Series> {
 }
 
 fn letter_range(from: Str, to: Str) -> List<Series>? {
+  claim (result is not none) == is_letter_range(from, to)
+  claim if result is some(range) {
+    range.flat_map(series => series.labels()) == letters_between(from[0], to[0])
+  }
+
   ([first], [last]) = (from.bytes, to.bytes) else return none
   if not ('A' <= first <= last <= 'Z' or 'a' <= first <= last <= 'z') { return none }
   var letters = List<Series>()
-  for letter in first..=last { letters.push(:single("{Char(letter)}")) }
+  for letter in first..last + 1 {
+    invariant letters.flat_map(series => series.labels()) == letters_between(first, letter - 1)
+
+    letters.push(:single("{Char(letter)}"))
+  }
+
   letters
 }
 
 fn number_range(from: Str, to: Str) -> List<Series>? {
+  claim if result is some(range) {
+    range.flat_map(series => series.labels()) == numbers_between(from, to)
+  }
+
   first = try Numbered.read(from)
   last = (try Numbered.read(to)).number
   if last < first.number or first.label_for(last) != to { return none }

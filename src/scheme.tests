@@ -19,6 +19,10 @@ test "the order is the declared one, however the labels are spelled" {
   expect_order("draft Z 7 P01..P12\ndraft A\nconstruction 20..21 1", "Z 7 P01 P09 P10 A 20 21 1")
 }
 
+test "a range of small letters is apart from one of capitals" {
+  expect_order("draft a..c\nconstruction A..B", "a b c A B")
+}
+
 test "a range may be huge" {
   expect_order("construction 1..999999999999999999", "1 10 999999999999999999")
 }
