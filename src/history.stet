@@ -19,6 +19,7 @@ pub type History {
   // Whatever is logged, nobody stops being due the successors of a drawing that they were sent, and
   // a construction drawing's are due for construction.
   claim every holdings in @holdings { holdings.forget_nothing(@register) }
+  claim every _, revision in @register.latest { @scheme.place(revision) is not none }
 
 // The transmittal whose lines are being read.
 type OpenTransmittal { number: Text, recipients: Set<Size> = Set(), listed: Set<SheetId> = Set() }
@@ -159,6 +160,14 @@ fn History.enclose(edit self, sheet: SheetId) -> List<Size> {
 }
 
 fn History.release(edit self, name: Str, label: Str) -> (SheetId, Revision) {
+  // The sheet's latest revision is then the one that the line names, or a later one.
+  claim if succeeds {
+    @sheets.find(name) is some(number)
+      and @scheme.revision(label) is some(named)
+      and @register.latest.get(SheetId(number)) is some(latest)
+      and not named.is_later_than(latest)
+  }
+
   revision = @scheme.revision(label)
     else fail Mistake { message: "revision {label} isn't in the scheme" }
   sheet = SheetId(@sheets.find_or_add(name))

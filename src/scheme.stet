@@ -56,6 +56,13 @@ pub proof fn Scheme.order_is_declared(self, a: Revision, b: Revision) {
   if b.series < a.series < @series.size { earlier_series_end_first(@series, b.series, a.series) }
 }
 
+// A revision is printed as the label that it was read from.
+pub proof fn Scheme.prints_as_read(self, label: Str) {
+  claim if @revision(label) is some(revision) {
+    if @label(revision) returns printed { printed == label }
+  }
+}
+
 pub fn Scheme.new() -> Scheme { Scheme {} }
 
 pub fn Scheme.is_empty(self) -> Bool { @series.is_empty() }

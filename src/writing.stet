@@ -5,6 +5,7 @@ import ./history { History }
 import ./names { Names }
 import ./numbering { Numbered }
 import ./packets { Transmittal }
+import ./register { SheetId }
 import ./report
 
 pub fn transmittals(history: History, planned: [Transmittal], date: time.Date) -> Text {
@@ -13,19 +14,63 @@ pub fn transmittals(history: History, planned: [Transmittal], date: time.Date) -
   for at, transmittal in planned {
     // The first line break also ends the history's last line, if that was left open.
     text.add("\ntransmittal {numbers[at]} {date} Replacements and withdrawals\n")
-    for recipient in transmittal.recipients {
-      text.add("to {history.recipients.spellings[recipient]}\n")
-    }
+    text.add(body(history, transmittal))
+  }
 
-    for sheet in transmittal.packet.sheets {
-      label = history.scheme.label(history.register.latest[sheet])
-      text.add("sheet {history.sheet_name(sheet)} {label}\n")
-    }
+  text
+}
 
-    for sheet in transmittal.packet.notices {
-      fate = report.fate(history, history.register.replacements(sheet))
-      text.add("notice {history.sheet_name(sheet)} {fate}\n")
-    }
+// The label of the sheet's latest revision, as the scheme declares it.
+spec fn latest_label(history: History, sheet: SheetId) -> [u8]? {
+  claim (result is not none) == history.register.latest.has(sheet)
+
+  latest = try history.register.latest.get(sheet)
+  history.scheme.labels().get(try history.scheme.place(latest))
+}
+
+spec fn recipient_line(history: History, recipient: Size) -> [u8] {
+  name = history.recipients.spellings.get(recipient) else return []
+  "to ".bytes + name.bytes + "\n".bytes
+}
+
+spec fn sheet_line(history: History, sheet: SheetId) -> [u8] {
+  name = history.sheets.spellings.get(Int(sheet)) else return []
+  label = latest_label(history, sheet) else return []
+  "sheet ".bytes + name.bytes + " ".bytes + label + "\n".bytes
+}
+
+// The lines that follow a transmittal's header.
+fn body(history: History, transmittal: Transmittal) -> Text {
+  // There's a line for each recipient, and one for each sheet, at its latest revision.
+  spec addressed = transmittal.recipients.flat_map(recipient => recipient_line(history, recipient))
+  claim result
+    == addressed
+      + transmittal.packet.sheets.flat_map(sheet => sheet_line(history, sheet))
+      + notice_lines(history, transmittal.packet.notices).bytes
+
+  var text = ""
+  for at, recipient in transmittal.recipients {
+    invariant text == transmittal.recipients[..at].flat_map(done => recipient_line(history, done))
+
+    text.add("to {history.recipients.spellings[recipient]}\n")
+  }
+
+  for at, sheet in transmittal.packet.sheets {
+    invariant text
+      == addressed + transmittal.packet.sheets[..at].flat_map(done => sheet_line(history, done))
+
+    label = history.scheme.label(history.register.latest[sheet])
+    text.add("sheet {history.sheet_name(sheet)} {label}\n")
+  }
+
+  text + notice_lines(history, transmittal.packet.notices)
+}
+
+fn notice_lines(history: History, notices: [SheetId]) -> Text {
+  var text = ""
+  for sheet in notices {
+    fate = report.fate(history, history.register.replacements(sheet))
+    text.add("notice {history.sheet_name(sheet)} {fate}\n")
   }
 
   text
