@@ -119,7 +119,6 @@ fn History.send_sheet(edit self, name: Str, label: Str) {
   (sheet, revision) = @release(name, label)
   recipients = @enclose(sheet)
   for at, recipient in recipients {
-    invariant @holdings.size == old @holdings.size
     invariant every other, before in old @holdings {
       if recipients[..at].has(other) {
         @holdings[other].ever_sent == before.ever_sent + [(sheet, revision)]

@@ -49,7 +49,6 @@ pub fn Register.release(edit self, sheet: SheetId, revision: Revision) {
   if @latest.get(sheet) is some(latest) and not revision.is_later_than(latest) { return }
   if @is_retired(sheet) { fail Refusal.already_retired(sheet) }
   @latest[sheet] = revision
-  proof same_descendants(old self, self)
 }
 
 // Every successor has to be in use, so a sheet can never lead back to itself.

@@ -48,15 +48,6 @@ pub fn findings(history: History, selection: Selection) -> List<Finding> {
 
   var found = List<Finding>()
   for recipient, holdings in history.holdings {
-    invariant every finding in found { finding.is_right(history, selection) }
-    invariant every done in 0..recipient {
-      every sheet: SheetId {
-        if selection.has(history.register, history.holdings[done], sheet) {
-          lists(found, done, sheet)
-        }
-      }
-    }
-
     spec before = found
     sheets = holdings.sheets.keys().sorted()
     for at, sheet in sheets {

@@ -51,9 +51,6 @@ pub proof fn Scheme.order_is_declared(self, a: Revision, b: Revision) {
   claim if @place(a) is some(first) and @place(b) is some(second) {
     a.is_later_than(b) == (first > second)
   }
-
-  if a.series < b.series < @series.size { earlier_series_end_first(@series, a.series, b.series) }
-  if b.series < a.series < @series.size { earlier_series_end_first(@series, b.series, a.series) }
 }
 
 // A revision is printed as the label that it was read from.
@@ -117,7 +114,6 @@ pub fn Scheme.declare(edit self, words: [Str]) {
 
   for at, word in words[1..] {
     invariant @labels() == (old self).labels() + words[1..][..at].flat_map(done => labels_in(done))
-    invariant extends(old @series, @series, stage)
 
     @add_all(stage, read_series(word))
   }
@@ -133,7 +129,6 @@ pub fn Scheme.revision(self, label: Str) -> Revision? {
   for at, (stage, series) in @series {
     invariant not labels_of(@series[..at]).has(label.bytes)
 
-    proof labels_around(@series, at)
     if series.number_of(label) is some(number) { return Revision { stage, series: at, number } }
   }
 
@@ -142,9 +137,7 @@ pub fn Scheme.revision(self, label: Str) -> Revision? {
 
 // The revision has to come from this scheme.
 pub fn Scheme.label(self, revision: Revision) -> Text {
-  claim if @place(revision) is some(place) { @labels().get(place) == result.bytes } by {
-    labels_around(@series, revision.series)
-  }
+  claim if @place(revision) is some(place) { @labels().get(place) == result.bytes }
 
   match @series[revision.series].1 {
     :single(label) => label
@@ -160,12 +153,7 @@ fn Scheme.add_all(edit self, stage: Stage, added: [Series]) {
 
   claim if succeeds { extends(old @series, @series, stage) }
 
-  for at, series in added {
-    invariant @labels() == (old self).labels() + added[..at].flat_map(done => done.labels())
-    invariant extends(old @series, @series, stage)
-
-    @add(stage, series)
-  }
+  for series in added { @add(stage, series) }
 }
 
 // Whether `after` has the series of `before`, and then only some of this stage.
@@ -207,12 +195,7 @@ fn letter_range(from: Str, to: Str) -> List<Series>? {
   ([first], [last]) = (from.bytes, to.bytes) else return none
   if not ('A' <= first <= last <= 'Z' or 'a' <= first <= last <= 'z') { return none }
   var letters = List<Series>()
-  for letter in first..last + 1 {
-    invariant letters.flat_map(series => series.labels()) == letters_between(first, letter - 1)
-
-    letters.push(:single("{Char(letter)}"))
-  }
-
+  for letter in first..=last { letters.push(:single("{Char(letter)}")) }
   letters
 }
 

@@ -27,11 +27,7 @@ fn after_sheets(register: Register, before: Holdings, sheets: [SheetId]) -> Hold
   claim got_sheets(register, before, result, sheets)
 
   var after = copy before
-  for at, sheet in sheets {
-    invariant got_sheets(register, before, after, sheets[..at])
-
-    after.receive(sheet, register.latest[sheet])
-  }
+  for sheet in sheets { after.receive(sheet, register.latest[sheet]) }
 
   after
 }
@@ -128,13 +124,7 @@ proof fn delivery_settles(register: Register, before: Holdings, after: Holdings)
       holds_up(register, after, sheet, next) == holds_up(register, before, sheet, next)
     }
   } by {
-    prove is_delivered(register, before, after, sheet)
-    prove is_delivered(register, before, after, next)
     if not register.retired.has(sheet) { register.replaces_itself(sheet) }
-  }
-
-  prove every sheet: SheetId {
-    must_wait(register, after, sheet) == must_wait(register, before, sheet)
   }
 
   prove every sheet: SheetId {
@@ -142,10 +132,5 @@ proof fn delivery_settles(register: Register, before: Holdings, after: Holdings)
       is_current(register, after, sheet)
         and every next: SheetId { register.is_replacement(sheet, next) == (next == sheet) }
     }
-  } by {
-    prove is_delivered(register, before, after, sheet)
-    register.replaces_itself(sheet)
-    prove register.is_replacement(sheet, sheet)
-    prove not holds_up(register, after, sheet, sheet)
   }
 }

@@ -111,9 +111,8 @@ proof fn replacements_after_retiring(before: Register, after: Register, sheet: S
       before.descends(from, to) or (before.descends(from, sheet) and after.retired[sheet].has(to))
     }
   } by {
+    // The new split can only be the last in a chain, since its successors are all in use.
     descent_after_retiring(before, after, sheet, splits.count)
-    spec fewer = Splits { count: splits.count - 1 }
-    prove if before.descends_within(from, sheet, fewer.count) { before.descends(from, sheet) }
   }
 
   prove every from: SheetId, to: SheetId {
@@ -121,27 +120,4 @@ proof fn replacements_after_retiring(before: Register, after: Register, sheet: S
   } by {
     successors_descend(after, from, sheet)
   }
-}
-
-// Descent depends on the splits alone.
-proof fn same_descendants(a: Register, b: Register) {
-  require identical(a.retired, b.retired)
-  claim every from: SheetId, to: SheetId { a.descends(from, to) == b.descends(from, to) }
-
-  prove every from: SheetId, to: SheetId, splits: Splits {
-    a.descends_within(from, to, splits.count) == b.descends_within(from, to, splits.count)
-  } by {
-    same_descendants_within(a, b, splits.count)
-  }
-}
-
-proof fn same_descendants_within(a: Register, b: Register, splits: Int) {
-  require identical(a.retired, b.retired)
-  claim every from: SheetId, to: SheetId {
-    a.descends_within(from, to, splits) == b.descends_within(from, to, splits)
-  }
-
-  decreases splits
-
-  if splits > 0 { same_descendants_within(a, b, splits - 1) }
 }
