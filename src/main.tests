@@ -230,6 +230,18 @@ test "files that were saved on Windows are read" with scenarios {
   })
 }
 
+test "a file whose lines end in CR alone is refused" with scenarios {
+  message = "a line has to end with LF or CR LF, but this one has another line break in it"
+  with_tool(() => {
+    write_file("history", "# Log\rtransmittal T1 2026-01-05\rto Ann\rsheet S1 9\rrelease S1 10\r")
+    expect run_command("check scheme history") == refusal("history:1: {message}")
+
+    write_file("scheme", "draft A..Z\rconstruction 0..99\r")
+    write_history("transmittal T1 2026-01-05; to Ann; sheet S1 2; split S1 into S2; release S2 A")
+    expect run_command("update scheme history") == refusal("scheme:1: {message}")
+  })
+}
+
 test "a mistake is reported with its file and line, and nothing is printed" with scenarios {
   with_tool(() => {
     expect run_command("check scheme x") == refusal("x: no such file or folder")
