@@ -37,3 +37,12 @@ pub fn history_of(text: Str) -> History {
   history.end_transmittal()
   history
 }
+
+pub fn characters_where(is_wanted: fn(Char) -> Bool) -> List<Char> {
+  var found = List<Char>()
+  for code in 0..=0x10ffff {
+    if Char.of(u32(code)) is some(c) and is_wanted(c) { found.push(c) }
+  }
+
+  found
+}

@@ -2,8 +2,9 @@
 import random
 import tasks
 import time
+import unicode
 import server/scenarios { CommandResult, run_command, start_command, write_file }
-import ./fixtures { history_of }
+import ./fixtures { characters_where, history_of }
 import ./model { Model }
 
 const example_scheme: [u8] = embed "../example/scheme.txt"
@@ -239,6 +240,30 @@ test "a file whose lines end in CR alone is refused" with scenarios {
     write_file("scheme", "draft A..Z\rconstruction 0..99\r")
     write_history("transmittal T1 2026-01-05; to Ann; sheet S1 2; split S1 into S2; release S2 A")
     expect run_command("update scheme history") == refusal("scheme:1: {message}")
+  })
+}
+
+// All whitespace that isn't a space or a tab.
+const line_breaks = characters_where(c => {
+  c.is_space() and c != '\t' and unicode.category(c) != :space_separator
+})
+
+test "no line is lost in the one above, whatever ends that" with scenarios {
+  line_break = each(line_breaks)
+  (file, contents) = each(("scheme", example_scheme), ("history", example_history))
+  with_tool(() => {
+    expected = run_command("check --all scheme history")
+    var line_number = 0
+    for at, byte in contents {
+      if byte != '\n' { continue }
+      line_number += 1
+      write_file(file, concat([contents[..at], "{line_break}", contents[at + 1..]]))
+      found = run_command("check --all scheme history")
+      is_refused = found.exit_code == 2
+        and found.stdout == ""
+        and found.stderr.starts_with("drawings: {file}:{line_number}: ")
+      expect found == expected or is_refused
+    }
   })
 }
 
