@@ -7,8 +7,16 @@ pub data Mistake { message: Text }
 // Returns no words for a blank line or a comment. A comment takes a whole line, because a name such
 // as "Site office # 2" mustn't lose its end.
 pub fn words_of(line: [u8]) -> List<Str> {
-  text = line.utf8() else fail Mistake { message: "the line isn't UTF-8" }
-  if unicode.trim(text).starts_with("#") { return [] }
+  text = unicode.trim(line.utf8() else fail Mistake { message: "the line isn't UTF-8" })
+
+  // What follows it looks like a line of its own, but would be lost in a comment or a title.
+  if text.chars.any(is_line_break) {
+    fail Mistake {
+      message: "a line has to end with LF or CR LF, but this one has another line break in it",
+    }
+  }
+
+  if text.starts_with("#") { return [] }
   words = unicode.words(text)
   if words.any(word => word.has_controls()) {
     fail Mistake { message: "the line has a control character" }
@@ -17,7 +25,10 @@ pub fn words_of(line: [u8]) -> List<Str> {
   words
 }
 
+fn is_line_break(c: Char) -> Bool { c is '\n'..='\r' | '\u{85}' | '\u{2028}' | '\u{2029}' }
+
 expect words_of(" to\tSite\u{a0}office  # 2 ") == ["to", "Site", "office", "#", "2"]
 expect words_of("  # to Acme").is_empty()
+expect words_of("\u{c}to Acme\r") == ["to", "Acme"]
 expect words_of([0xff]) fails Mistake { message: "the line isn't UTF-8" }
 expect words_of("to \u{1b}[2J") fails Mistake { message: "the line has a control character" }
