@@ -267,6 +267,14 @@ test "no line is lost in the one above, whatever ends that" with scenarios {
   })
 }
 
+test "a sheet's name that's pasted with a zero-width space is the same sheet" with scenarios {
+  stdout = "RECIPIENT  SHEET  HOLDS  STATUS\nAnn        S1     9      outdated, latest is 10\n"
+  with_tool(() => {
+    write_history("transmittal T1 2026-01-05; to Ann; sheet S1 9; release S1\u{200b} 10")
+    expect run_command("check scheme history") == CommandResult { exit_code: 1, stdout }
+  })
+}
+
 test "a mistake is reported with its file and line, and nothing is printed" with scenarios {
   with_tool(() => {
     expect run_command("check scheme x") == refusal("x: no such file or folder")
