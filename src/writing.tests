@@ -1,3 +1,6 @@
+import unicode
+import ./fixtures { characters_where, history_of }
+
 fn two_after(labels: Str) -> Text {
   var used = Names.new()
   for label in labels.words() { used.find_or_add(label) }
@@ -15,4 +18,28 @@ test "new transmittals carry on from the highest number in the latest style" {
 test "a number that's too long for an Int is never repeated" {
   expect two_after("1000000000000000000 999999999999999999")
     == "1000000000000000001 1000000000000000002"
+}
+
+fn update_after(records: Str) -> Text {
+  history = history_of(records)
+  planned = packets.plan(history.register, history.holdings)
+  transmittals(history, planned, time.Date { year: 2026, month: 3, day: 1 })
+}
+
+const invisible_characters = characters_where(unicode.is_default_ignorable)
+
+// Each ~ stands for a character that can't be seen. Names are first spelled without one, so that
+// they're printed the same.
+test "records that look the same get the same transmittals" {
+  records = """
+    transmittal T-1 2026-01-05; to Émile Roy; to Bo; sheet S1 9; sheet S2 1; sheet S3 1; sheet S4 1
+    release S5 0; release ~S1 10; withdraw S~2; split S3~ into S~5~ ~~S4
+    transmittal ~T-~9~ 2026-01-06; to ~ E~\u{301}mile~ ~ Roy ~; sheet S1~ 10; notice ~S2
+    transmittal T~-5 2026-01-07; to B~o; sheet ~S5 0
+    """
+  expected = update_after(records.replace("~", ""))
+  expect expected.starts_with("\ntransmittal T-10 ")
+  for invisible in invisible_characters {
+    expect update_after(records.replace("~", "{invisible}")) == expected
+  }
 }
