@@ -31,8 +31,9 @@
 7. Once I add the new transmittals to the history, there's nothing more to send.
 
 ## Other rules
-- The names of recipients, sheets and transmittals ignore case, and a recipient's ignores spacing.
-  Each is printed as it was first spelled. A revision has to be spelled just as in the scheme.
+- The names of recipients, sheets and transmittals ignore case and invisible characters, and a
+  recipient's ignores how wide its spaces are. Each is printed as it was first spelled. A revision
+  has to be spelled just as in the scheme.
 - Recipients and sheets are listed in the order that they first appear in the history.
 - A transmittal's date has to be a real one, but only the order of the lines affects the replay.
 - New transmittals follow the style of the last logged number that ends in a digit, from the highest

@@ -1,18 +1,32 @@
 // Numbers the names of sheets, recipients or transmittals, from 0 in the order that they appear.
 import unicode
 
-// People type these names, so case doesn't count. Each is shown as it was first spelled.
+// People type and paste these names, so neither case nor what can't be seen counts. Each is shown
+// as it was first spelled.
 pub type Names { numbers: Map<Text, Size> = Map(), pub readonly spellings: List<Text> = [] }
 
 pub fn Names.new() -> Names { Names {} }
 
-pub fn Names.find(self, name: Str) -> Size? { @numbers.get(unicode.name_key(name)) }
+pub fn Names.find(self, name: Str) -> Size? { @numbers.get(key_of(name)) }
 
 pub fn Names.find_or_add(edit self, name: Str) -> ignorable Size {
-  number = @numbers.get_or_insert(unicode.name_key(name), @spellings.size)
+  number = @numbers.get_or_insert(key_of(name), @spellings.size)
   if number == @spellings.size { @spellings.push(name) }
   number
 }
+
+// The name without its invisible characters, such as zero-width spaces and direction marks.
+pub fn visible_part(name: Str) -> Text {
+  var visible = ""
+  for c in name.chars {
+    if not unicode.is_default_ignorable(c) { visible.push_char(c) }
+  }
+
+  // An invisible character may have stood between two spaces.
+  unicode.words(visible).join(" ")
+}
+
+fn key_of(name: Str) -> Text { unicode.name_key(visible_part(name)) }
 
 test "a name keeps its number and its first spelling" {
   var names = Names.new()

@@ -79,7 +79,7 @@ fn notice_lines(history: History, notices: [SheetId]) -> Text {
 // Carries on in the style of the last number that was logged, from the highest in that style. A gap
 // is never filled, since it may be a transmittal that was sent and hasn't been logged yet.
 fn next_numbers(used: Names, count: Size) -> List<Text> {
-  numbered = used.spellings.filter_map(label => Numbered.read(label))
+  numbered = used.spellings.filter_map(label => Numbered.read(names.visible_part(label)))
   style = numbered.last() else Numbered { prefix: "T-", number: 0, width: 1 }
   prefix = unicode.name_key(style.prefix)
   var number = style.number, labels = List<Text>()
