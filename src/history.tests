@@ -25,6 +25,20 @@ test "case and spacing don't make a new recipient or sheet" {
     == ["Ann Lee: S1 0, S2 B", "Bo: S1 A, S2 B"]
 }
 
+test "a withdrawal finds its sheet in any case, and with its accent typed either way" {
+  history = history_of("release É1 A; withdraw {each("É1", "é1", "E\u{301}1")}")
+  expect history.register.is_retired(0)
+}
+
+test "a long name and a long split are read to their ends" {
+  firm = "The Very Long Name Of A Firm ".repeat(5)
+  expect held_after("transmittal T1 2026-03-02; to {firm}East; to {firm}West; sheet S1 A")
+    == ["{firm}East: S1 A", "{firm}West: S1 A"]
+
+  successors = List.filled_by(40, number => "N{number}").join(" ")
+  expect history_of("release S1 A; split S1 into {successors}").register.replacements(0).size == 40
+}
+
 test "a release, a split and a withdrawal tell nobody" {
   expect held_after("{issued}; release S1 0; split S1 into S3 S4; withdraw S2")
     == held_after(issued)
@@ -64,6 +78,10 @@ test "a transmittal that's incomplete or doubled is refused" {
   expect_refused("sheet s1 B", "S1 is listed twice in one transmittal")
   expect_refused(
     "withdraw S1; {each("to Cy", "sheet S3 A", "notice S1")}",
+    outside_transmittal().message,
+  )
+  expect_refused(
+    "{each("split S1 into S4", "release S1 B")}; {each("to Cy", "sheet S3 A")}",
     outside_transmittal().message,
   )
 }

@@ -59,6 +59,13 @@ test "a scheme that's out of order or incomplete is refused" {
   }
 }
 
+test "a label is refused the second time, wherever it was first declared" {
+  label = each("A", "B", "C", "X1", "P01", "P05", "P09", "0", "9", "Z")
+  expect scheme_of("draft A..C X1 P01..P09\nconstruction 0..9 Z {label}") fails Mistake {
+    message: "revision {label} is declared twice",
+  }
+}
+
 fn labels_between(first: Int, last: Int, width: Int) -> List<Text> {
   List.filled_by(last - first + 1, at => (first + at).zero_pad(width))
 }
