@@ -19,6 +19,8 @@ pub type History {
   // Whatever is logged, nobody stops being due the successors of a drawing that they were sent, and
   // a construction drawing's are due for construction.
   claim every holdings in @holdings { holdings.forget_nothing(@register) }
+  // Sending a revision to anyone makes every earlier one outdated for everyone.
+  claim every holdings in @holdings { holdings.are_released(@register) }
   claim every _, revision in @register.latest { @scheme.place(revision) is not none }
 
 // The transmittal whose lines are being read.

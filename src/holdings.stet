@@ -55,6 +55,15 @@ pub spec fn Holdings.forget_nothing(self, register: Register) -> Bool {
   }
 }
 
+// Whether nothing that they were ever sent is later than its sheet's latest revision.
+pub spec fn Holdings.are_released(self, register: Register) -> Bool {
+  every sheet: SheetId, revision: Revision {
+    if @ever_sent.has((sheet, revision)) {
+      register.latest.get(sheet) is some(latest) and not revision.is_later_than(latest)
+    }
+  }
+}
+
 // Whether they have neither this revision of the sheet nor a later one.
 pub fn Holdings.lacks(self, sheet: SheetId, revision: Revision) -> Bool {
   if @sheets.get(sheet) is some(holding) { holding.is_behind(revision) } else { true }

@@ -7,7 +7,9 @@ import zone
 import ./history { History }
 import ./lines { Mistake }
 import ./packets
+import ./register { SheetId }
 import ./report
+import ./revisions { Revision }
 import ./scheme { Scheme }
 import ./standing { all_current, has_every_replacement, must_wait }
 import ./writing
@@ -92,6 +94,17 @@ fn check(history: History, options: Check) -> Outcome {
       has_every_replacement(history.register, holdings)
     } by {
       standing.nothing_is_missing(history.register, holdings)
+    }
+  }
+
+  // Nor while anyone holds an earlier revision than was sent to someone else.
+  claim if succeeds and result == :up_to_date {
+    every holdings in history.holdings, others in history.holdings {
+      every sheet: SheetId, sent: Revision {
+        if others.ever_sent.has((sheet, sent)) and holdings.of(sheet).drawing is some(held) {
+          not sent.is_later_than(held)
+        }
+      }
     }
   }
 
