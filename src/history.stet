@@ -42,6 +42,14 @@ pub fn History.sheet_name(self, sheet: SheetId) -> Str { @sheets.spellings[Int(s
 
 // After a failure the line may be half applied, so the history mustn't be used.
 pub fn History.replay(edit self, words: [Str]) {
+  // Only a sheet or a notice changes what anyone holds. A split or a withdrawal tells nobody.
+  claim if succeeds
+      and words.size > 0
+      and Keyword.from_name(words[0]) is not some(:sheet | :notice) {
+    (old @holdings).size <= @holdings.size
+      and every recipient, before in old @holdings { identical(@holdings[recipient], before) }
+  }
+
   first = words.first() else return
   keyword = Keyword.from_name(first) else {
     keywords = Keyword.all.map(known => known.name).join(", ")
@@ -135,13 +143,39 @@ fn History.send_sheet(edit self, name: Str, label: Str) {
 }
 
 fn History.send_notice(edit self, name: Str) {
+  // It takes the sheet that the line names from the transmittal's recipients. It takes no other
+  // drawing, and none from anybody else.
+  claim if succeeds {
+    @holdings.size == old @holdings.size
+      and @sheets.find(name) is some(number)
+      and every recipient, before in old @holdings {
+        if (old self).is_addressed(recipient) {
+          @holdings[recipient].gave_up(SheetId(number), before)
+        } else {
+          identical(@holdings[recipient], before)
+        }
+      }
+  }
+
   sheet = @known_sheet(name)
   if not @register.is_retired(sheet) {
     fail Mistake { message: "there's a notice for {name}, but it hasn't been split or withdrawn" }
   }
 
   replacements = @register.replacements(sheet)
-  for recipient in @enclose(sheet) { @holdings[recipient].receive_notice(sheet, replacements) }
+  recipients = @enclose(sheet)
+  for at, recipient in recipients {
+    invariant every other, before in old @holdings {
+      if recipients[..at].has(other) {
+        @holdings[other].gave_up(sheet, before)
+      } else {
+        identical(@holdings[other], before)
+      }
+    }
+
+    prove not recipients[..at].has(recipient)
+    @holdings[recipient].receive_notice(sheet, replacements)
+  }
 }
 
 // Lists the sheet in the open transmittal, and returns who it goes to.

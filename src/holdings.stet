@@ -64,6 +64,13 @@ pub spec fn Holdings.are_released(self, register: Register) -> Bool {
   }
 }
 
+// Whether they no longer have this sheet, and have just the other drawings that they had before.
+pub spec fn Holdings.gave_up(self, sheet: SheetId, before: Holdings) -> Bool {
+  not @sheets.has(sheet) and every other: SheetId {
+    other == sheet or @of(other).drawing == before.of(other).drawing
+  }
+}
+
 // Whether they have neither this revision of the sheet nor a later one.
 pub fn Holdings.lacks(self, sheet: SheetId, revision: Revision) -> Bool {
   if @sheets.get(sheet) is some(holding) { holding.is_behind(revision) } else { true }
