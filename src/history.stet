@@ -50,6 +50,15 @@ pub fn History.replay(edit self, words: [Str]) {
       and every recipient, before in old @holdings { identical(@holdings[recipient], before) }
   }
 
+  // A split or a withdrawal retires the sheet that it names, in favor of just those that it lists.
+  claim if succeeds and words.size > 0 {
+    match Keyword.from_name(words[0]) {
+      some(:split) => words.size > 3 and @is_retired_into(words[1], words[3..])
+      some(:withdraw) => words.size == 2 and @is_retired_into(words[1], [])
+      else => identical(@register.retired, old @register.retired)
+    }
+  }
+
   first = words.first() else return
   keyword = Keyword.from_name(first) else {
     keywords = Keyword.all.map(known => known.name).join(", ")
@@ -95,6 +104,13 @@ fn History.begin_transmittal(edit self, number: Str, date: Str) {
 }
 
 fn History.add_recipient(edit self, name: Str) {
+  // The recipient that the line names joins the others, and nobody else does.
+  claim if succeeds {
+    @recipients.find(name) is some(named) and every recipient: Size {
+      @is_addressed(recipient) == (recipient == named or (old self).is_addressed(recipient))
+    }
+  }
+
   edit open = @open else fail outside_transmittal()
 
   // This is what a transmittal that has lost its header looks like.
@@ -210,10 +226,22 @@ fn History.release(edit self, name: Str, label: Str) -> (SheetId, Revision) {
   (sheet, revision)
 }
 
+spec fn History.is_retired_into(self, name: Str, successor_names: [Str]) -> Bool {
+  @sheets.find(name) is some(sheet)
+    and @register.retired.get(SheetId(sheet)) is some(successors)
+    and successors.size == successor_names.size
+    and every at, successor in successors { @sheets.find(successor_names[at]) == Int(successor) }
+}
+
 fn History.retire(edit self, name: Str, successor_names: [Str]) {
+  claim if succeeds { @is_retired_into(name, successor_names) }
+
   sheet = @known_sheet(name)
   var successors = Set<SheetId>()
-  for successor in successor_names {
+  for at, successor in successor_names {
+    invariant @sheets.find(name) == Int(sheet) and successors.size == at
+    invariant every done, id in successors.keys() { @sheets.find(successor_names[done]) == Int(id) }
+
     if not successors.add(SheetId(@sheets.find_or_add(successor))) {
       fail Mistake { message: "{successor} is listed twice in one split" }
     }
