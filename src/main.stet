@@ -11,7 +11,7 @@ import ./register { SheetId }
 import ./report
 import ./revisions { Revision }
 import ./scheme { Scheme }
-import ./standing { all_current, has_every_replacement, must_wait }
+import ./standing { all_current, has_every_replacement, is_current, must_wait }
 import ./writing
 
 // Finds who holds an outdated drawing, and writes the transmittals that bring them up to date.
@@ -104,6 +104,18 @@ fn check(history: History, options: Check) -> Outcome {
         if others.ever_sent.has((sheet, sent)) and holdings.of(sheet).drawing is some(held) {
           not sent.is_later_than(held)
         }
+      }
+    }
+  }
+
+  // Its table has just the holdings that aren't current, or all of them if it's asked.
+  claim if succeeds and not is_settled { report.table_of returned _ }
+  claim before report.table_of(_, listed) {
+    every recipient, holdings in history.holdings {
+      every sheet: SheetId {
+        report.lists(listed, recipient, sheet)
+          == (holdings.sheets.has(sheet)
+            and (options.all or not is_current(history.register, holdings, sheet)))
       }
     }
   }
