@@ -43,3 +43,26 @@ test "records that look the same get the same transmittals" {
     expect update_after(records.replace("~", "{invisible}")) == expected
   }
 }
+
+// Expects the records, with this word in their names, to be settled by the text that's written.
+fn expect_read_back(word: Str) {
+  records = """
+    transmittal {word} 2026-01-05; to {word}; to Bo {word}; sheet {word} 9; sheet {word}1 1
+    release {word} 10; split {word}1 into {word}2; release {word}2 0
+    """
+  history = history_of(records + update_after(records))
+  expect history.transmittals.spellings.size == 2 and history.holdings.size == 2
+  for holdings in history.holdings { expect holdings.sheets.keys().sorted() == [0, 2] }
+
+  expect report.findings(history, :outstanding).is_empty()
+}
+
+test "transmittals read back when a name looks like part of the format" {
+  expect_read_back(each("#", "to", "into", "sheet", "10", "A,", "0..9", "-", "\u{feff}Σ", "İ"))
+}
+
+test "transmittals read back whatever is in their names" (text: Text) {
+  // These would end a word or a line, or be refused.
+  word = text.char_list().filter(c => not (c.is_space() or c == ';' or "{c}".has_controls()))
+  expect_read_back("x{word.map(c => "{c}").join("")}")
+}
