@@ -9,16 +9,30 @@
   still a draft?** The safer rule wins again. They're sent no draft of that successor, so any draft
   of theirs that was split into it waits too. If the history shows that they have a draft of it all
   the same, that's accepted, but they're reported as waiting until it's a construction drawing.
+- **Should someone whose split is waiting get the old sheet's last revision meanwhile?** They don't.
+  If Ann holds 1, and 2 was released before the split, she keeps 1, and her row only says that she's
+  waiting. Sending 2 would cost her another packet, but she wouldn't be building from 1.
+- **What if someone's draft and construction drawing lead to the same draft successor?** They're
+  sent it in place of the draft. They keep the construction drawing, and get no notice for it yet.
+  The alternative is to hold the draft back until it's for construction.
 - **What are "the fewest packets"?** A packet is taken to be what one recipient is handed. Each
   recipient who needs anything gets one, with nothing in it that they don't need. Recipients share a
   transmittal when their packets are the same. One transmittal of everything to everyone would be
   fewer records, but would send people drawings that were never meant for them.
 - **What if the history sends an earlier revision after a later one,** such as draft C after
   construction 2? The scheme decides, not the date: 2 stays current, and whoever has both holds 2.
+  Nothing is reported, though they may have filed C over it. The alternative is to send 2 again.
 - **May a split sheet keep its number?** No. A split retires the number, and a history that lists a
   sheet among its own successors is refused.
 - **Can a withdrawn or split sheet come back?** No. A new revision of one is refused, since a guess
   either way would misinform its holders.
+- **Should a new sheet have to be declared?** It doesn't, so a mistyped name is a new sheet. After
+  `release A-1O1 10`, the holders of A-101 at 9 still count as up to date.
+- **Should a comment or a comma be allowed in a list?** Every word is a name. So a scheme line that
+  ends in `# no I or O` declares I and O, and `split S1 into S2, S3` waits for a sheet named "S2,".
+  The alternative is to refuse such words.
+- **Is an empty history a mistake?** It's accepted, and everyone is up to date. So a history that
+  was emptied by accident, as by `>` in place of `>>`, passes.
 
 ## Rules that must always hold
 1. Revisions are ordered by the declared scheme, so ten follows nine.
@@ -44,8 +58,5 @@
   or withdrawn only once, and never into a sheet that already has been.
 - An old revision of a split or withdrawn sheet may be logged as sent. Its recipients then hold it,
   and need a notice again.
-- While a split waits, its holders aren't sent the old sheet's last revision.
-- Someone who holds both a draft and a construction drawing that lead to the same draft successor is
-  sent it in place of the draft. They keep the construction drawing, and get no notice for it yet.
 - If a notice named a successor that was never sent, and that's then split or withdrawn, its
   recipients get a notice for it too.
