@@ -122,6 +122,117 @@ test "update sends a split that was waiting, once its last successor is approved
   })
 }
 
+// Dee holds a draft of S1, Ann and Cy an earlier construction revision, and Bo its last.
+const split_after_revision = "transmittal T-1 2026-01-05; to Dee; sheet S1 A; "
+  + "transmittal T-2 2026-02-02; to Ann; to Cy; sheet S1 1; sheet G1 9; "
+  + "transmittal T-3 2026-03-02; to Bo; sheet S1 2; sheet G1 10; "
+  + "split S1 into S2 S3; release S2 0; release S3 A"
+
+test "check says who's behind on a sheet whose split is waiting" with scenarios {
+  stdout = """
+    RECIPIENT  SHEET  HOLDS  STATUS
+    Dee        S1     A      replaced by S2, S3
+    Ann        S1     1      outdated, latest is 2; waiting for S3 (still a draft)
+    Ann        G1     9      outdated, latest is 10
+    Cy         S1     1      outdated, latest is 2; waiting for S3 (still a draft)
+    Cy         G1     9      outdated, latest is 10
+    Bo         S1     2      waiting for S3 (still a draft)
+
+    """
+  with_tool(() => {
+    write_history(split_after_revision)
+    expect run_command("check scheme history") == CommandResult { exit_code: 1, stdout }
+  })
+}
+
+test "update sends a split sheet's last revision during the wait, and its successors afterwards"
+    with scenarios {
+  stdout = """
+
+    transmittal T-4 2026-04-01 Replacements and withdrawals
+    to Dee
+    sheet S2 0
+    sheet S3 A
+    notice S1 replaced by S2, S3
+
+    transmittal T-5 2026-04-01 Replacements and withdrawals
+    to Ann
+    to Cy
+    sheet S1 2
+    sheet G1 10
+
+    """
+  behind = """
+    These can't be replaced yet:
+    RECIPIENT  SHEET  HOLDS  STATUS
+    Ann        S1     1      outdated, latest is 2; waiting for S3 (still a draft)
+    Cy         S1     1      outdated, latest is 2; waiting for S3 (still a draft)
+    Bo         S1     2      waiting for S3 (still a draft)
+
+    """
+  caught_up = """
+    RECIPIENT  SHEET  HOLDS  STATUS
+    Ann        S1     2      waiting for S3 (still a draft)
+    Cy         S1     2      waiting for S3 (still a draft)
+    Bo         S1     2      waiting for S3 (still a draft)
+
+    """
+  successors = """
+
+    transmittal T-6 2026-05-04 Replacements and withdrawals
+    to Dee
+    sheet S3 0
+
+    transmittal T-7 2026-05-04 Replacements and withdrawals
+    to Ann
+    to Cy
+    to Bo
+    sheet S2 0
+    sheet S3 0
+    notice S1 replaced by S2, S3
+
+    """
+  with_tool(() => {
+    write_history(split_after_revision)
+    expect run_command("update scheme history --date 2026-04-01")
+      == CommandResult { exit_code: 1, stdout, stderr: behind }
+
+    write_file("new", stdout)
+    expect run_command("check scheme history new")
+      == CommandResult { exit_code: 1, stdout: caught_up }
+    expect run_command("update scheme history new")
+      == CommandResult { exit_code: 1, stderr: "These can't be replaced yet:\n{caught_up}" }
+
+    write_file("none", "")
+    write_file("later", "release S3 0\n")
+    expect run_command("update scheme history new none later --date 2026-05-04")
+      == CommandResult { stdout: successors }
+  })
+}
+
+test "a split sheet's last draft doesn't go to someone who gave up a construction drawing for it"
+    with scenarios {
+  stdout = "\ntransmittal T-4 2026-04-01 Replacements and withdrawals\nto Bo\nsheet S2 B\n"
+  stderr = """
+    These can't be replaced yet:
+    RECIPIENT  SHEET  HOLDS  STATUS
+    Ann        S2     A      waiting for S3 (still a draft), S4 (no revision yet)
+    Cy         S2     -      waiting for S3 (still a draft), S4 (no revision yet)
+    Bo         S2     A      outdated, latest is B; waiting for S4 (no revision yet)
+
+    """
+  with_tool(() => {
+    write_history(
+      "transmittal T-1 2026-01-05; to Ann; to Cy; sheet S1 1; split S1 into S2; "
+        + "transmittal T-2 2026-02-02; to Ann; to Bo; sheet S2 A; "
+        + "transmittal T-3 2026-02-03; to Ann; to Cy; notice S1; "
+        + "release S2 B; split S2 into S3 S4; release S3 A"
+    )
+    expect run_command("update scheme history --date 2026-04-01")
+      == CommandResult { exit_code: 1, stdout, stderr }
+  })
+}
+
 const acme_waits = """
   RECIPIENT  SHEET  HOLDS  STATUS
   Acme       A-3    B      waiting for A-3 (still a draft)
