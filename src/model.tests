@@ -72,13 +72,25 @@ fn Model.awaited(self, person: Int, sheet: Int) -> List<Int> {
   })
 }
 
+// The label of the sheet's last revision, if this person holds an earlier one and may be sent it.
+fn Model.last_if_behind(self, person: Int, sheet: Int) -> Text? {
+  theirs = @items.filter(item => item.person == person)
+  held = try theirs.filter(item => item.sheet == sheet).filter_map(item => item.revision).max()
+  last = try @latest(sheet)
+  if held < last and not @is_held_back(theirs, sheet) { labels[last] } else { none }
+}
+
 // Returns the lines that this person needs, sorted.
 fn Model.needs(self, person: Int) -> List<Text> {
   var needed = List<Text>()
   theirs = @items.filter(item => item.person == person)
   for sheet in 0..sheet_count {
     if not theirs.any(item => item.sheet == sheet) { continue }
-    if not @awaited(person, sheet).is_empty() { continue }
+    if not @awaited(person, sheet).is_empty() {
+      if @last_if_behind(person, sheet) is some(last) { needed.push("sheet S{sheet} {last}") }
+      continue
+    }
+
     if @is_retired(sheet) { needed.push_unique("notice S{sheet}") }
     for next in @successors(sheet) {
       latest = @latest(next) else panic("every successor has a revision")
@@ -198,7 +210,12 @@ fn Model.status(self, person: Int, sheet: Int, held: Int?) -> Text {
     if @latest(next) is none { "S{next} (no revision yet)" } else { "S{next} (still a draft)" }
   })
 
-  if not reasons.is_empty() { return "waiting for {reasons.join(", ")}" }
+  if not reasons.is_empty() {
+    waiting = "waiting for {reasons.join(", ")}"
+    last = @last_if_behind(person, sheet) else return waiting
+    return "outdated, latest is {last}; {waiting}"
+  }
+
   if @is_retired(sheet) { return @fate(sheet) }
   latest = @latest(sheet) else panic("a sheet with no revision is awaited")
   if held is none { return "never sent, latest is {labels[latest]}" }

@@ -16,6 +16,16 @@ pub fn after_logging(register: Register, holdings: Holdings) -> Holdings {
     }
   }
 
+  // Waiting or not, nobody is left on an earlier revision of a sheet than its last, unless that's a
+  // draft that would take the place of a construction drawing.
+  claim every sheet: SheetId {
+    if result.of(sheet).drawing is some(held)
+        and register.latest.get(sheet) is some(last)
+        and last.is_later_than(held) {
+      last.stage == :draft and holdings.of(sheet).replaces_construction
+    }
+  }
+
   packet = packet_for(register, holdings)
   with_sheets = after_sheets(register, holdings, packet.sheets)
   logged = after_notices(register, with_sheets, packet.notices)
