@@ -9,9 +9,11 @@
   still a draft?** The safer rule wins again. They're sent no draft of that successor, so any draft
   of theirs that was split into it waits too. If the history shows that they have a draft of it all
   the same, that's accepted, but they're reported as waiting until it's a construction drawing.
-- **Should someone whose split is waiting get the old sheet's last revision meanwhile?** They don't.
-  If Ann holds 1, and 2 was released before the split, she keeps 1, and her row only says that she's
-  waiting. Sending 2 would cost her another packet, but she wouldn't be building from 1.
+- **Which sheets is a notice "in favor of"?** Those that replace its sheet when it's logged, and they
+  pass that on at their own notices. Say that construction S1 went into S2, and S2 was split again
+  before Ann's notice for S1. That notice is in favor of S2's successors, so if she holds draft A of
+  S2 and has to wait, she's sent its last draft, B. The same goes if A is sent to her anew after a
+  notice for S2. The alternative is to leave her on A.
 - **What if someone's draft and construction drawing lead to the same draft successor?** They're
   sent it in place of the draft. They keep the construction drawing, and get no notice for it yet.
   The alternative is to hold the draft back until it's for construction.
@@ -37,12 +39,15 @@
 ## Rules that must always hold
 1. Revisions are ordered by the declared scheme, so ten follows nine.
 2. A construction drawing is never replaced by a draft.
-3. Anyone holding a sheet that was split is sent all of its successors, once each.
+3. Anyone holding a sheet that was split is sent all of its successors, once each, when they're
+   ready. That includes whoever was sent its last revision meanwhile.
 4. Nobody is left with an outdated or withdrawn drawing, unless I'm told that they have to wait.
 5. Nobody is sent a drawing that they already have, that's outdated, or that replaces nothing of
-   theirs.
+   theirs. A split sheet is sent only at its last revision, to a holder who has to wait.
 6. Each recipient gets at most one packet, and equal packets share one transmittal.
 7. Once I add the new transmittals to the history, there's nothing more to send.
+8. Nobody then holds an earlier revision of a sheet than its last, unless the last is a draft that
+   would take the place of a construction drawing.
 
 ## Other rules
 - The names of recipients, sheets and transmittals ignore case and invisible characters, and a
@@ -58,5 +63,7 @@
   or withdrawn only once, and never into a sheet that already has been.
 - An old revision of a split or withdrawn sheet may be logged as sent. Its recipients then hold it,
   and need a notice again.
+- Someone who holds a draft of a split sheet, and is sent its last revision for construction while
+  they wait, then holds a construction drawing. From then on they wait for draft successors too.
 - If a notice named a successor that was never sent, and that's then split or withdrawn, its
   recipients get a notice for it too.

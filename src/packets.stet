@@ -3,7 +3,7 @@ part proofs/packets
 
 import ./holdings { Holding, Holdings }
 import ./register { Register, SheetId }
-import ./standing { holds_up, is_current, must_wait, standing_of }
+import ./standing { holds_up, is_current, is_due_meanwhile, must_wait, standing_of }
 
 // What one recipient is handed: sheets at their latest revisions, and notices for retired sheets.
 // Both lists are sorted, so that packets with the same contents are equal.
@@ -20,11 +20,12 @@ pub fn Packet.is_empty(self) -> Bool {
 }
 
 // They need a sheet if it replaces something of theirs that needn't wait, and they don't have its
-// latest revision.
+// latest revision. They also need the last revision of a split sheet that's due while they wait.
 pub spec fn needs(register: Register, holdings: Holdings, next: SheetId) -> Bool {
-  not has_latest(register, holdings, next) and any sheet, _ in holdings.sheets {
-    register.is_replacement(sheet, next) and not must_wait(register, holdings, sheet)
-  }
+  is_due_meanwhile(register, holdings, next)
+    or (not has_latest(register, holdings, next) and any sheet, _ in holdings.sheets {
+      register.is_replacement(sheet, next) and not must_wait(register, holdings, sheet)
+    })
 }
 
 pub spec fn has_latest(register: Register, holdings: Holdings, sheet: SheetId) -> Bool {
@@ -60,8 +61,19 @@ pub fn packet_for(register: Register, holdings: Holdings) -> Packet {
   claim result.sheets.all_distinct(sheet => sheet) and result.notices.all_distinct(sheet => sheet)
   claim result.sheets.is_sorted() and result.notices.is_sorted()
 
-  // Nobody is sent a sheet that's retired or has no revision.
-  claim every next in result.sheets { register.latest.has(next) and not register.retired.has(next) }
+  // Nobody is sent a sheet that has no revision, or a revision that they already have.
+  claim every next in result.sheets {
+    register.latest.has(next) and not has_latest(register, holdings, next)
+  }
+
+  // A retired sheet only goes to someone who holds it and has to wait, and never with its notice.
+  claim every sheet in result.sheets {
+    if register.retired.has(sheet) {
+      holdings.of(sheet).drawing is not none
+        and must_wait(register, holdings, sheet)
+        and not result.notices.has(sheet)
+    }
+  }
 
   // Nobody is told to give up a sheet and left without one of its successors.
   claim every sheet: SheetId, next: SheetId {
@@ -72,9 +84,13 @@ pub fn packet_for(register: Register, holdings: Holdings) -> Packet {
 
   // A construction drawing never gives way to a draft, of the same sheet or of a successor. Nor
   // does one that an earlier notice took away.
+  claim every sheet in result.sheets {
+    if holdings.of(sheet).needs_construction() { is_for_construction(register, sheet) }
+  }
+
   claim every sheet: SheetId, next: SheetId {
     if holdings.of(sheet).needs_construction()
-        and (result.sheets.has(sheet) or result.notices.has(sheet))
+        and result.notices.has(sheet)
         and register.is_replacement(sheet, next) {
       is_for_construction(register, next)
     }
@@ -84,11 +100,12 @@ pub fn packet_for(register: Register, holdings: Holdings) -> Packet {
   for sheet, _ in holdings.sheets {
     invariant every next: SheetId {
       sheets.has(next)
-        == (not has_latest(register, holdings, next) and any done, _ in holdings.sheets {
-          not _rest.has(done)
-            and register.is_replacement(done, next)
-            and not must_wait(register, holdings, done)
-        })
+        == ((not _rest.has(next) and is_due_meanwhile(register, holdings, next))
+          or (not has_latest(register, holdings, next) and any done, _ in holdings.sheets {
+            not _rest.has(done)
+              and register.is_replacement(done, next)
+              and not must_wait(register, holdings, done)
+          }))
     }
 
     invariant every done: SheetId {
@@ -97,8 +114,8 @@ pub fn packet_for(register: Register, holdings: Holdings) -> Packet {
 
     proof if not register.retired.has(sheet) { register.replaces_itself(sheet) }
     match standing_of(register, holdings, sheet) {
-      :current | :waiting(_) => {}
-      :outdated(_) => sheets.add(sheet)
+      :current | :waiting(_, none) => {}
+      :outdated(_) | :waiting(_, some(_)) => sheets.add(sheet)
       :retired(replacements) => {
         notices.add(sheet)
         sheets.add_all(replacements.filter(next => holdings.lacks(next, register.latest[next])))

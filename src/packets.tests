@@ -53,6 +53,34 @@ test "a split construction drawing stays until every successor is for constructi
   expect packet_for(register, builder) == whole_split
 }
 
+test "a split sheet's last revision is sent only to a holder who's behind and has to wait" {
+  register = register_of([(1, construction(2)), (2, draft(1))], [(1, [2])])
+  expect packet_for(register, holding([(1, construction(1))]))
+    == Packet { sheets: [1], notices: [] }
+  expect packet_for(register, holding([(1, construction(2))])).is_empty()
+  expect packet_for(register, holding([(1, draft(1))])) == Packet { sheets: [2], notices: [1] }
+
+  var promised = holding([(0, construction(1))])
+  promised.receive_notice(0, Set.of([1]))
+  expect packet_for(register, promised).is_empty()
+
+  promised.receive(1, draft(1))
+  expect packet_for(register, promised) == Packet { sheets: [1], notices: [] }
+}
+
+test "a draft's holder who's sent its last revision for construction then waits for construction" {
+  var register = register_of([(1, construction(0))], [(1, [2])])
+  var reviewer = holding([(1, draft(1))])
+  expect packet_for(register, reviewer) == Packet { sheets: [1], notices: [] }
+
+  reviewer.receive(1, construction(0))
+  register.release(2, draft(1))
+  expect packet_for(register, reviewer).is_empty()
+
+  register.release(2, construction(0))
+  expect packet_for(register, reviewer) == Packet { sheets: [2], notices: [1] }
+}
+
 test "recipients with the same needs share a transmittal, and nobody is on two" {
   register = register_of([(1, draft(3)), (2, draft(3))])
   everyone = [

@@ -10,11 +10,11 @@ pub data Finding { recipient: Size, sheet: SheetId, holding: Holding, standing: 
 pub type Selection = all | outstanding | waiting
 
 table is_wanted(selection: Selection, standing: Standing) -> Bool {
-  :all         | _           => true
-  :outstanding | :current    => false
-  :outstanding | _           => true
-  :waiting     | :waiting(_) => true
-  :waiting     | _           => false
+  :all         | _              => true
+  :outstanding | :current       => false
+  :outstanding | _              => true
+  :waiting     | :waiting(_, _) => true
+  :waiting     | _              => false
 }
 
 pub spec fn Selection.has(self, register: Register, holdings: Holdings, sheet: SheetId) -> Bool {
@@ -34,7 +34,7 @@ pub spec fn Finding.is_right(self, history: History, selection: Selection) -> Bo
     and selection.has(history.register, holdings, @sheet)
     and holdings.sheets.get(@sheet) == @holding
     and (@standing is :current) == is_current(history.register, holdings, @sheet)
-    and (@standing is :waiting(_)) == must_wait(history.register, holdings, @sheet)
+    and (@standing is :waiting(_, _)) == must_wait(history.register, holdings, @sheet)
 }
 
 // Lists the holdings that are selected, in the order that their names first appear.
@@ -98,8 +98,10 @@ fn status(history: History, finding: Finding) -> Text {
       "{fault}, latest is {history.scheme.label(latest)}"
     }
     :retired(replacements) => fate(history, replacements)
-    :waiting(awaited) => {
-      "waiting for {awaited.sorted().map(sheet => why_awaited(history, sheet)).join(", ")}"
+    :waiting(awaited, meanwhile) => {
+      reasons = awaited.sorted().map(sheet => why_awaited(history, sheet)).join(", ")
+      last = meanwhile else return "waiting for {reasons}"
+      "outdated, latest is {history.scheme.label(last)}; waiting for {reasons}"
     }
   }
 }

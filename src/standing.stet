@@ -7,7 +7,9 @@ pub type Standing =
   | current
   | outdated(latest: Revision)
   | retired(replacements: Set<SheetId>)  // It was split or withdrawn.
-  | waiting(awaited: List<SheetId>)  // These have no revision, or only a draft where one won't do.
+  // The awaited sheets have no revision, or only a draft where one won't do. A split sheet's last
+  // revision may be due meanwhile.
+  | waiting(awaited: List<SheetId>, meanwhile: Revision?)
 
 // A holding waits if a sheet that should replace it has no revision, or if a draft would replace
 // a construction drawing.
@@ -31,6 +33,15 @@ pub spec fn holds_up(
       or (owed.replaces_construction and owed.is_behind(latest)))
 }
 
+// Whether they have to wait, but can be moved on from an earlier revision of the sheet to its last.
+pub spec fn is_due_meanwhile(register: Register, holdings: Holdings, sheet: SheetId) -> Bool {
+  must_wait(register, holdings, sheet)
+    and holdings.of(sheet).drawing is some(held)
+    and register.latest.get(sheet) is some(last)
+    and last.is_later_than(held)
+    and (last.stage == :construction or not holdings.of(sheet).replaces_construction)
+}
+
 // Whether they have the latest revision of a sheet that's in use, and it isn't a draft in place of
 // a construction drawing.
 pub spec fn is_current(register: Register, holdings: Holdings, sheet: SheetId) -> Bool {
@@ -43,7 +54,7 @@ pub spec fn is_current(register: Register, holdings: Holdings, sheet: SheetId) -
 
 // They have to hold the sheet, or have been promised it.
 pub fn standing_of(register: Register, holdings: Holdings, sheet: SheetId) -> Standing {
-  claim (result is :waiting(_)) == must_wait(register, holdings, sheet)
+  claim (result is :waiting(_, _)) == must_wait(register, holdings, sheet)
   claim (result is :current) == is_current(register, holdings, sheet)
   claim match result {
     :current => not register.retired.has(sheet)
@@ -56,10 +67,15 @@ pub fn standing_of(register: Register, holdings: Holdings, sheet: SheetId) -> St
     :retired(replacements) => register.retired.has(sheet) and every next: SheetId {
       replacements.has(next) == register.is_replacement(sheet, next)
     }
-    :waiting(awaited) => every next: SheetId {
+    :waiting(awaited, _) => every next: SheetId {
       awaited.has(next)
         == (register.is_replacement(sheet, next) and holds_up(register, holdings, sheet, next))
     }
+  }
+
+  claim if result is :waiting(_, meanwhile) {
+    meanwhile
+      == if is_due_meanwhile(register, holdings, sheet) { register.latest.get(sheet) } else { none }
   }
 
   holding = holdings.sheets[sheet]
@@ -67,11 +83,15 @@ pub fn standing_of(register: Register, holdings: Holdings, sheet: SheetId) -> St
     // A split is sent whole or not at all, so that nobody has part of a sheet in two versions.
     replacements = register.replacements(sheet)
     awaited = replacements.keys().filter(next => not is_ready(register, holdings, next, holding))
-    return if awaited.is_empty() { :retired(replacements) } else { :waiting(awaited) }
+    if awaited.is_empty() { return :retired(replacements) }
+    is_due = holding.drawing is not none
+      and is_ready(register, holdings, sheet, holding)
+      and holding.is_behind(register.latest[sheet])
+    return :waiting(awaited, if is_due { register.latest[sheet] } else { none })
   }
 
   proof register.replaces_itself(sheet)
-  if not is_ready(register, holdings, sheet, holding) { return :waiting([sheet]) }
+  if not is_ready(register, holdings, sheet, holding) { return :waiting([sheet], none) }
   latest = register.latest[sheet]
   if holding.is_behind(latest) { :outdated(latest) } else { :current }
 }

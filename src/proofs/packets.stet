@@ -129,9 +129,14 @@ proof fn delivery_settles(register: Register, before: Holdings, after: Holdings)
     not needs(register, after, sheet) and not needs_notice(register, after, sheet)
   }
 
+  // A last revision that's for construction can add to what's awaited, but it never ends a wait.
   prove every sheet: SheetId, next: SheetId {
     if register.is_replacement(sheet, next) and not needs_notice(register, before, sheet) {
-      holds_up(register, after, sheet, next) == holds_up(register, before, sheet, next)
+      if holds_up(register, before, sheet, next) {
+        holds_up(register, after, sheet, next)
+      } else {
+        is_due_meanwhile(register, before, sheet) or not holds_up(register, after, sheet, next)
+      }
     }
   } by {
     if not register.retired.has(sheet) { register.replaces_itself(sheet) }
