@@ -386,6 +386,33 @@ test "a sheet's name that's pasted with a zero-width space is the same sheet" wi
   })
 }
 
+fn remark_in(word: Str) -> Text {
+  "\"{word}\" begins with #, but a comment needs a line of its own"
+}
+
+fn comma_in(word: Str) -> Text {
+  "\"{word}\" has a comma, but only spaces may separate a list"
+}
+
+test "a remark after the scheme's revisions is refused" with scenarios {
+  with_tool(() => {
+    write_file("scheme", "draft A..H J..N P..Z # no I or O\nconstruction 0..99\n")
+    write_history("transmittal T-1 2026-01-05; to Ann; sheet S1 I; release S1 J")
+    expect run_command("check scheme history") == refusal("scheme:1: {remark_in("#")}")
+  })
+}
+
+test "a comma between a split's successors is refused" with scenarios {
+  with_tool(() => {
+    write_history(
+      "transmittal T-1 2026-01-05 Plans, set # 1; to Site office # 2, north; "
+        + "sheet S1 1 Plan, level # 1; split S1 into S2, S3; release S2 0; release S3 0"
+    )
+    expect run_command("update scheme history --date 2026-04-01")
+      == refusal("history:4: {comma_in("S2,")}")
+  })
+}
+
 test "a mistake is reported with its file and line, and nothing is printed" with scenarios {
   with_tool(() => {
     expect run_command("check scheme x") == refusal("x: no such file or folder")
