@@ -1,0 +1,42 @@
+import ./fixtures { history_of, scheme_of }
+
+// Returns each word of up to three of these pieces, and whether it's fit to be listed as a name.
+fn each_word() -> (Text, Bool) {
+  pieces = ["", "x", "#", ",", "\u{200b}"]
+  word = "{each(pieces)}{each(pieces)}{each(pieces)}7"
+  (word, not word.has(',') and not word.replace("\u{200b}", "").starts_with("#"))
+}
+
+// The item is in place of the *.
+const lists: List<Text> = ["*", "* K L", "K * L", "K L *"]
+
+test "a scheme declares every word that's a name, and refuses any other, wherever it's listed" {
+  (word, is_name) = each_word()
+  item = each(word, "{word}..{word}")
+  line = "{each("draft", "construction")} {each(lists).replace("*", item)}"
+  if is_name {
+    expect scheme_of(line).revision(word) is not none
+  } else {
+    expect scheme_of(line) fails Mistake { message } and message.contains(item)
+  }
+}
+
+test "a split records every word that's a name, and refuses any other, wherever it's listed" {
+  (word, is_name) = each_word()
+  records = "release S1 A; split S1 into {each(lists).replace("*", word)}"
+  if is_name {
+    expect history_of(records).sheets.spellings.has(word)
+  } else {
+    expect history_of(records) fails Mistake { message } and message.contains(word)
+  }
+}
+
+test "any word may be in a comment, a recipient's name, a title or a reason" {
+  (word, _) = each_word()
+  history = history_of(
+    "# {word}; release S1 A {word}; withdraw S1; "
+      + "transmittal T1 2026-01-05 {word}; to {word}; sheet S2 A {word}; notice S1 {word}"
+  )
+  expect history.recipients.spellings == [word] and history.sheets.spellings == ["S1", "S2"]
+  expect scheme_of("# {word}").is_empty()
+}
