@@ -30,9 +30,6 @@
   either way would misinform its holders.
 - **Should a new sheet have to be declared?** It doesn't, so a mistyped name is a new sheet. After
   `release A-1O1 10`, the holders of A-101 at 9 still count as up to date.
-- **Should a comment or a comma be allowed in a list?** Every word is a name. So a scheme line that
-  ends in `# no I or O` declares I and O, and `split S1 into S2, S3` waits for a sheet named "S2,".
-  The alternative is to refuse such words.
 - **Is an empty history a mistake?** It's accepted, and everyone is up to date. So a history that
   was emptied by accident, as by `>` in place of `>>`, passes.
 
@@ -53,6 +50,7 @@
 - The names of recipients, sheets and transmittals ignore case and invisible characters, and a
   recipient's ignores how wide its spaces are. Each is printed as it was first spelled. A revision
   has to be spelled just as in the scheme.
+- A word of a list counts as beginning with `#` even if invisible characters come before it.
 - Recipients and sheets are listed in the order that they first appear in the history.
 - A transmittal's date has to be a real one, but only the order of the lines affects the replay.
 - New transmittals follow the style of the last logged number that ends in a digit, from the highest

@@ -242,6 +242,7 @@ fn History.retire(edit self, name: Str, successor_names: [Str]) {
     invariant @sheets.find(name) == Int(sheet) and successors.size == at
     invariant every done, id in successors.keys() { @sheets.find(successor_names[done]) == Int(id) }
 
+    lines.check_listed(successor)
     if not successors.add(SheetId(@sheets.find_or_add(successor))) {
       fail Mistake { message: "{successor} is listed twice in one split" }
     }

@@ -1,5 +1,6 @@
 // What the scheme and the history have in common: each is lines of words.
 import unicode
+import ./names
 
 // Something wrong with the input, in words for the person who has to mend it.
 pub data Mistake { message: Text }
@@ -23,6 +24,17 @@ pub fn words_of(line: [u8]) -> List<Str> {
   }
 
   words
+}
+
+// Each word of a list is taken for a name, so it mustn't be the start of a remark or have a comma.
+pub fn check_listed(word: Str) {
+  if names.visible_part(word).starts_with("#") {
+    fail Mistake { message: "\"{word}\" begins with #, but a comment needs a line of its own" }
+  }
+
+  if word.has(',') {
+    fail Mistake { message: "\"{word}\" has a comma, but only spaces may separate a list" }
+  }
 }
 
 fn is_line_break(c: Char) -> Bool { c is '\n'..='\r' | '\u{85}' | '\u{2028}' | '\u{2029}' }

@@ -46,9 +46,11 @@ test "records that look the same get the same transmittals" {
 
 // Expects the records, with this word in their names, to be settled by the text that's written.
 fn expect_read_back(word: Str) {
+  // A successor can't have these marks, though every other name can.
+  successor = "{word.trim_prefix("#").replace(",", "")}2"
   records = """
     transmittal {word} 2026-01-05; to {word}; to Bo {word}; sheet {word} 9; sheet {word}1 1
-    release {word} 10; split {word}1 into {word}2; release {word}2 0
+    release {word} 10; split {word}1 into {successor}; release {successor} 0
     """
   history = history_of(records + update_after(records))
   expect history.transmittals.spellings.size == 2 and history.holdings.size == 2
