@@ -413,6 +413,14 @@ test "a comma between a split's successors is refused" with scenarios {
   })
 }
 
+test "a history that was wiped is refused" with scenarios {
+  with_tool(() => {
+    write_file("history", "")
+    write_file("new", "\n# Nothing went out.\n")
+    expect run_command("check scheme history new") == refusal("the history is empty")
+  })
+}
+
 test "a mistake is reported with its file and line, and nothing is printed" with scenarios {
   with_tool(() => {
     expect run_command("check scheme x") == refusal("x: no such file or folder")
