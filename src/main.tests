@@ -421,6 +421,30 @@ test "a history that was wiped is refused" with scenarios {
   })
 }
 
+test "the files are refused as empty just if none of them has a record" with scenarios {
+  unrecorded: List<Text> = ["", "\u{feff}", " \t\r\n\n", "# release S1 A\n"]
+  recorded: List<Text> = ["# Log\nrelease S1 A", "transmittal T1 2026-01-05\nto Ann\nsheet S1 A\n"]
+  files = List.filled_by(each(1..=3), _ => each(unrecorded))
+  record = each([""] + recorded)
+  with_tool(() => {
+    for chosen in 0..files.size {
+      var arguments = "scheme"
+      for at, contents in files {
+        write_file("file{at}", if at == chosen { contents + record } else { contents })
+        arguments.add(" file{at}")
+      }
+
+      found =
+        ["check", "check --all", "update"].map(command => run_command("{command} {arguments}"))
+      if record.is_empty() {
+        expect found.all(result => result == refusal("the history is empty"))
+      } else {
+        expect found.all(result => result.exit_code == 0 and result.stderr == "")
+      }
+    }
+  })
+}
+
 test "a mistake is reported with its file and line, and nothing is printed" with scenarios {
   with_tool(() => {
     expect run_command("check scheme x") == refusal("x: no such file or folder")

@@ -277,6 +277,15 @@ fn Model.transmittals(self, date: Str) -> Text {
 pub fn Model.expect_commands(self) -> Text {
   write_file("scheme", scheme_text)
   write_file("history", @text)
+  if @text.is_empty() {
+    for command in ["check", "check --all", "update"] {
+      expect run_command("{command} scheme history")
+        == CommandResult { exit_code: 2, stderr: "drawings: the history is empty\n" }
+    }
+
+    return ""
+  }
+
   rows = @rows()
   outstanding = rows.filter(row => not row.ends_with(" current"))
   exit_code: u8 = if outstanding.is_empty() { 0 } else { 1 }
