@@ -30,8 +30,6 @@
   either way would misinform its holders.
 - **Should a new sheet have to be declared?** It doesn't, so a mistyped name is a new sheet. After
   `release A-1O1 10`, the holders of A-101 at 9 still count as up to date.
-- **Is an empty history a mistake?** It's accepted, and everyone is up to date. So a history that
-  was emptied by accident, as by `>` in place of `>>`, passes.
 
 ## Rules that must always hold
 1. Revisions are ordered by the declared scheme, so ten follows nine.

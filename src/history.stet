@@ -38,6 +38,9 @@ table Keyword | form: Str {
 
 pub fn History.new(take scheme: Scheme) -> History { History { scheme } }
 
+// Every record names a sheet, once its transmittal has ended.
+pub fn History.is_empty(self) -> Bool { @sheets.spellings.is_empty() }
+
 pub fn History.sheet_name(self, sheet: SheetId) -> Str { @sheets.spellings[Int(sheet)] }
 
 // After a failure the line may be half applied, so the history mustn't be used.

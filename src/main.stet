@@ -71,6 +71,7 @@ fn read_history(scheme_file: cli.File, history_files: [cli.File]) -> History {
     history.end_transmittal() catch e { fail bad_input("{file.text()}: {e.message}") }
   }
 
+  if history.is_empty() { fail bad_input("the history is empty") }
   history
 }
 

@@ -35,6 +35,11 @@ expect_text history 'sheet S1 10'
 expect_exit 0 "$PROGRAM" check scheme history
 expect_text out 'Everyone is up to date.'
 
+# Typing > for >> wipes the history before the program reads it.
+expect_exit 2 sh -c '"$PROGRAM" update scheme history > history'
+expect_exit 2 "$PROGRAM" check scheme history
+expect_text err 'the history is empty'
+
 expect_exit 2 "$PROGRAM" check scheme missing
 expect_text err 'no such file or folder'
 
