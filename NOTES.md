@@ -1,35 +1,11 @@
 # Notes
 
 ## Open questions about the spec
-- **What if a construction drawing is split, and a successor is still a draft?** Its holders can't
-  both be sent all the successors and be kept from a draft. The safer rule wins: they keep the old
-  sheet, are reported as waiting, and get all the successors together once each is a construction
-  drawing. Any holder waits in the same way for a successor that has no revision yet.
-- **What if a logged notice has already taken a construction drawing away, and its successor is
-  still a draft?** The safer rule wins again. They're sent no draft of that successor, so any draft
-  of theirs that was split into it waits too. If the history shows that they have a draft of it all
-  the same, that's accepted, but they're reported as waiting until it's a construction drawing.
 - **Which sheets is a notice "in favor of"?** Those that replace its sheet when it's logged, and they
   pass that on at their own notices. Say that construction S1 went into S2, and S2 was split again
   before Ann's notice for S1. That notice is in favor of S2's successors, so if she holds draft A of
   S2 and has to wait, she's sent its last draft, B. The same goes if A is sent to her anew after a
   notice for S2. The alternative is to leave her on A.
-- **What if someone's draft and construction drawing lead to the same draft successor?** They're
-  sent it in place of the draft. They keep the construction drawing, and get no notice for it yet.
-  The alternative is to hold the draft back until it's for construction.
-- **What are "the fewest packets"?** A packet is taken to be what one recipient is handed. Each
-  recipient who needs anything gets one, with nothing in it that they don't need. Recipients share a
-  transmittal when their packets are the same. One transmittal of everything to everyone would be
-  fewer records, but would send people drawings that were never meant for them.
-- **What if the history sends an earlier revision after a later one,** such as draft C after
-  construction 2? The scheme decides, not the date: 2 stays current, and whoever has both holds 2.
-  Nothing is reported, though they may have filed C over it. The alternative is to send 2 again.
-- **May a split sheet keep its number?** No. A split retires the number, and a history that lists a
-  sheet among its own successors is refused.
-- **Can a withdrawn or split sheet come back?** No. A new revision of one is refused, since a guess
-  either way would misinform its holders.
-- **Should a new sheet have to be declared?** It doesn't, so a mistyped name is a new sheet. After
-  `release A-1O1 10`, the holders of A-101 at 9 still count as up to date.
 
 ## Rules that must always hold
 1. Revisions are ordered by the declared scheme, so ten follows nine.
@@ -45,6 +21,14 @@
    would take the place of a construction drawing.
 
 ## Other rules
+- A packet is what one recipient is handed, so the fewest packets are one for each recipient who
+  needs anything, with nothing in it that they don't need.
+- If someone's draft and construction drawing lead to the same draft successor, they're sent it in
+  place of the draft. They keep the construction drawing, and get no notice for it yet.
+- If the history sends an earlier revision after a later one, such as draft C after construction 2,
+  the scheme decides and not the date. Whoever has both holds 2, and nothing is reported.
+- A split retires the sheet's number, so a sheet that's listed among its own successors is refused.
+- A new revision of a withdrawn or split sheet is refused.
 - The names of recipients, sheets and transmittals ignore case and invisible characters, and a
   recipient's ignores how wide its spaces are. Each is printed as it was first spelled. A revision
   has to be spelled just as in the scheme.
