@@ -233,6 +233,26 @@ test "a split sheet's last draft doesn't go to someone who gave up a constructio
   })
 }
 
+test "a last draft is still held back if an old one is sent again after the sheet's own notice"
+    with scenarios {
+  stderr = """
+    These can't be replaced yet:
+    RECIPIENT  SHEET  HOLDS  STATUS
+    Ann        S2     A      waiting for S3 (no revision yet)
+    Ann        S3     -      waiting for S3 (no revision yet)
+
+    """
+  with_tool(() => {
+    write_history(
+      "transmittal T-1 2026-01-05; to Ann; sheet S1 1; split S1 into S2; release S2 B; "
+        + "transmittal T-2 2026-02-02; to Ann; notice S1; split S2 into S3; "
+        + "transmittal T-3 2026-02-03; to Ann; notice S2; "
+        + "transmittal T-4 2026-02-04; to Ann; sheet S2 A"
+    )
+    expect run_command("update scheme history") == CommandResult { exit_code: 1, stderr }
+  })
+}
+
 const acme_waits = """
   RECIPIENT  SHEET  HOLDS  STATUS
   Acme       A-3    B      waiting for A-3 (still a draft)
