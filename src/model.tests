@@ -28,6 +28,7 @@ pub type Model {
   released: List<(Int, Int)> = [],
   retirements: List<(Int, List<Int>)> = [],
   items: List<Item> = [],
+  favored: List<(Int, Int)> = [],  // This person gave up a construction drawing for this sheet.
   transmittal_count: Int = 0,
 }
 
@@ -77,7 +78,8 @@ fn Model.last_if_behind(self, person: Int, sheet: Int) -> Text? {
   theirs = @items.filter(item => item.person == person)
   held = try theirs.filter(item => item.sheet == sheet).filter_map(item => item.revision).max()
   last = try @latest(sheet)
-  if held < last and not @is_held_back(theirs, sheet) { labels[last] } else { none }
+  is_barred = last < first_construction and @favored.has((person, sheet))
+  if held < last and not is_barred { labels[last] } else { none }
 }
 
 // Returns the lines that this person needs, sorted.
@@ -117,7 +119,10 @@ fn Model.deliver(edit self, person: Int, line: Str) {
   held = @items.filter(item => item.person == person and item.sheet == sheet)
   @items.retain(item => item.person != person or item.sheet != sheet)
   for item in held {
-    for next in @successors(sheet) { @items.push(Item { ..item, sheet: next, revision: none }) }
+    for next in @successors(sheet) {
+      @items.push(Item { ..item, sheet: next, revision: none })
+      if item.is_construction { @favored.push((person, next)) }
+    }
   }
 }
 
