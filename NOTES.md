@@ -1,11 +1,10 @@
 # Notes
 
 ## Open questions about the spec
-- **Which sheets is a notice "in favor of"?** Those that replace its sheet when it's logged, and they
-  pass that on at their own notices. Say that construction S1 went into S2, and S2 was split again
-  before Ann's notice for S1. That notice is in favor of S2's successors, so if she holds draft A of
-  S2 and has to wait, she's sent its last draft, B. The same goes if A is sent to her anew after a
-  notice for S2. The alternative is to leave her on A.
+- **Which sheets is a notice "in favor of"?** Those in use that replace its sheet when it's logged.
+  Say that construction S1 went into S2, and S2 was split again before Ann's notice for S1. That
+  notice is in favor of S2's successors and not of S2, so if she holds draft A of S2 and has to
+  wait, she's sent its last draft, B. The alternative is to leave her on A.
 
 ## Rules that must always hold
 1. Revisions are ordered by the declared scheme, so ten follows nine.

@@ -12,6 +12,8 @@ pub data Holding {
 
 pub type Holdings {
   pub readonly sheets: Map<SheetId, Holding> = Map(),
+  // These had `replaces_construction` until their own notices came.
+  pub readonly once_favored: Set<SheetId> = Set(),
   pub readonly ever_sent: ProofOnly<List<(SheetId, Revision)>> = proof_only([]),
 }
   // They're never thought to have a drawing that they weren't sent.
@@ -37,6 +39,11 @@ pub fn Holdings.new() -> Holdings { Holdings {} }
 
 // What they have of a sheet, which may be nothing.
 pub spec fn Holdings.of(self, sheet: SheetId) -> Holding { @sheets.get(sheet) else Holding {} }
+
+// Whether a notice ever took a construction drawing from them in favor of this sheet.
+pub spec fn Holdings.is_favored(self, sheet: SheetId) -> Bool {
+  @of(sheet).replaces_construction or @once_favored.has(sheet)
+}
 
 // Whether they hold or are promised `next`, or a sheet that it will replace. For the construction
 // stage, that has to be a holding that no draft can replace.
@@ -94,6 +101,7 @@ pub fn Holdings.receive(edit self, sheet: SheetId, revision: Revision) {
     other == sheet or @sheets.get(other) == (old @sheets).get(other)
   }
 
+  claim identical(@once_favored, old @once_favored)
   claim @ever_sent == old @ever_sent + [(sheet, revision)]
   claim every register: Register {
     if (old self).forget_nothing(register) { @forget_nothing(register) }
@@ -131,6 +139,13 @@ pub fn Holdings.receive_notice(edit self, sheet: SheetId, replacements: Set<Shee
         or (replacements.has(other) and (old self).of(sheet).needs_construction()))
   }
 
+  // That's never forgotten, even for the sheet that's taken away.
+  claim every other: SheetId {
+    @is_favored(other)
+      == ((old self).is_favored(other)
+        or (replacements.has(other) and (old self).of(sheet).needs_construction()))
+  }
+
   claim @ever_sent == old @ever_sent
   claim every register: Register {
     if (old self).forget_nothing(register) and every next: SheetId {
@@ -145,6 +160,7 @@ pub fn Holdings.receive_notice(edit self, sheet: SheetId, replacements: Set<Shee
   }
 
   given_up = @sheets.swap_remove(sheet) else return
+  if given_up.replaces_construction { @once_favored.add(sheet) }
   for replacement in replacements {
     edit holding = @sheets.get_or_insert(replacement, Holding {})
     if given_up.needs_construction() { holding.replaces_construction = true }

@@ -85,7 +85,10 @@ pub fn packet_for(register: Register, holdings: Holdings) -> Packet {
   // A construction drawing never gives way to a draft, of the same sheet or of a successor. Nor
   // does one that an earlier notice took away.
   claim every sheet in result.sheets {
-    if holdings.of(sheet).needs_construction() { is_for_construction(register, sheet) }
+    if holdings.of(sheet).needs_construction()
+        or (register.retired.has(sheet) and holdings.is_favored(sheet)) {
+      is_for_construction(register, sheet)
+    }
   }
 
   claim every sheet: SheetId, next: SheetId {

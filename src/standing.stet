@@ -39,7 +39,7 @@ pub spec fn is_due_meanwhile(register: Register, holdings: Holdings, sheet: Shee
     and holdings.of(sheet).drawing is some(held)
     and register.latest.get(sheet) is some(last)
     and last.is_later_than(held)
-    and (last.stage == :construction or not holdings.of(sheet).replaces_construction)
+    and (last.stage == :construction or not holdings.is_favored(sheet))
 }
 
 // Whether they have the latest revision of a sheet that's in use, and it isn't a draft in place of
@@ -84,10 +84,7 @@ pub fn standing_of(register: Register, holdings: Holdings, sheet: SheetId) -> St
     replacements = register.replacements(sheet)
     awaited = replacements.keys().filter(next => not is_ready(register, holdings, next, holding))
     if awaited.is_empty() { return :retired(replacements) }
-    is_due = holding.drawing is not none
-      and is_ready(register, holdings, sheet, holding)
-      and holding.is_behind(register.latest[sheet])
-    return :waiting(awaited, if is_due { register.latest[sheet] } else { none })
+    return :waiting(awaited, due_meanwhile(register, holdings, sheet, holding))
   }
 
   proof register.replaces_itself(sheet)
@@ -103,6 +100,20 @@ fn is_ready(register: Register, holdings: Holdings, sheet: SheetId, replaced: Ho
   if replaced.needs_construction() { return false }
   owed = holdings.sheets.get(sheet) else return true
   not (owed.replaces_construction and owed.is_behind(latest))
+}
+
+// The split sheet's last revision, if it may take the place of an earlier one in this holding.
+fn due_meanwhile(
+  register: Register,
+  holdings: Holdings,
+  sheet: SheetId,
+  holding: Holding,
+) -> Revision? {
+  held = try holding.drawing
+  last = try register.latest.get(sheet)
+  is_barred =
+    last.stage == :draft and (holding.replaces_construction or holdings.once_favored.has(sheet))
+  if last.is_later_than(held) and not is_barred { last } else { none }
 }
 
 pub spec fn all_current(register: Register, holdings: Holdings) -> Bool {

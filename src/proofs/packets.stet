@@ -22,7 +22,7 @@ pub fn after_logging(register: Register, holdings: Holdings) -> Holdings {
     if result.of(sheet).drawing is some(held)
         and register.latest.get(sheet) is some(last)
         and last.is_later_than(held) {
-      last.stage == :draft and holdings.of(sheet).replaces_construction
+      last.stage == :draft and holdings.is_favored(sheet)
     }
   }
 
@@ -35,6 +35,7 @@ pub fn after_logging(register: Register, holdings: Holdings) -> Holdings {
 
 fn after_sheets(register: Register, before: Holdings, sheets: [SheetId]) -> Holdings {
   claim got_sheets(register, before, result, sheets)
+  claim identical(result.once_favored, before.once_favored)
 
   var after = copy before
   for sheet in sheets { after.receive(sheet, register.latest[sheet]) }
@@ -87,16 +88,17 @@ spec fn got_notices(
   after: Holdings,
   notices: [SheetId],
 ) -> Bool {
-  every sheet: SheetId {
-    if notices.has(sheet) {
-      not after.sheets.has(sheet)
-    } else if is_for_construction(register, sheet) and not register.retired.has(sheet) {
-      after.sheets.has(sheet) == before.sheets.has(sheet)
-        and after.of(sheet).drawing == before.of(sheet).drawing
-    } else {
-      after.sheets.get(sheet) == before.sheets.get(sheet)
+  (every sheet: SheetId { after.is_favored(sheet) or not before.is_favored(sheet) })
+    and every sheet: SheetId {
+      if notices.has(sheet) {
+        not after.sheets.has(sheet)
+      } else if is_for_construction(register, sheet) and not register.retired.has(sheet) {
+        after.sheets.has(sheet) == before.sheets.has(sheet)
+          and after.of(sheet).drawing == before.of(sheet).drawing
+      } else {
+        after.sheets.get(sheet) == before.sheets.get(sheet)
+      }
     }
-  }
 }
 
 // How the whole packet changes their holding of one sheet.
@@ -109,6 +111,7 @@ spec fn is_delivered(
   if needs_notice(register, before, sheet) { return not after.sheets.has(sheet) }
   is_sent = needs(register, before, sheet)
   after.sheets.has(sheet) == (is_sent or before.sheets.has(sheet))
+    and (after.is_favored(sheet) or not before.is_favored(sheet))
     and after.of(sheet).drawing
       == (if is_sent { register.latest.get(sheet) } else { before.of(sheet).drawing })
     and (after.of(sheet).replaces_construction == before.of(sheet).replaces_construction
