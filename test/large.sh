@@ -1,6 +1,6 @@
 #!/bin/sh
-# Runs the built program on a history far larger than a real project's, and on a long chain of
-# splits.
+# Runs the built program on a history far larger than a real project's, on a long chain of splits,
+# and on many splits that wait.
 set -eu
 
 printf 'draft A..Z\nconstruction 0..99\n' > scheme
@@ -47,3 +47,18 @@ awk 'BEGIN {
 expect_count new '^sheet ' 100001
 expect_count new '^notice ' 1
 expect_settled chain new
+
+# 100 people each hold 1,000 sheets, which are all revised and then split into drafts.
+awk 'BEGIN {
+  print "transmittal T-1 2026-01-05"
+  for (person = 0; person < 100; person++) print "to Person " person
+  for (n = 0; n < 1000; n++) print "sheet S" n " 1"
+  for (n = 0; n < 1000; n++) print "release S" n " 2\nsplit S" n " into D" n "\nrelease D" n " A"
+}' > waiting
+"$PROGRAM" update scheme waiting > new 2> err || [ $? = 1 ]
+expect_count new '^transmittal ' 1
+expect_count new '^sheet S[0-9]* 2$' 1000
+expect_count err ' 1  *outdated, latest is 2; waiting for ' 100000
+"$PROGRAM" update scheme waiting new > again 2> err || [ $? = 1 ]
+expect_count again . 0
+expect_count err ' 2  *waiting for ' 100000
