@@ -15,6 +15,12 @@ expect_settled() {
   expect_count out '^Everyone is up to date.$' 1
 }
 
+expect_waiting() {
+  code=0
+  "$PROGRAM" update scheme "$@" 2> err || code=$?
+  [ "$code" = 1 ] || { echo "expected exit code 1, but got $code" >&2; exit 1; }
+}
+
 # 100 teams of 5 each get their own 1,000 of the 10,900 sheets, at each revision from 0 to 9.
 # Then half of the sheets are revised, a quarter split in two and a quarter withdrawn.
 awk 'BEGIN {
@@ -55,10 +61,10 @@ awk 'BEGIN {
   for (n = 0; n < 1000; n++) print "sheet S" n " 1"
   for (n = 0; n < 1000; n++) print "release S" n " 2\nsplit S" n " into D" n "\nrelease D" n " A"
 }' > waiting
-"$PROGRAM" update scheme waiting > new 2> err || [ $? = 1 ]
+expect_waiting waiting > new
 expect_count new '^transmittal ' 1
 expect_count new '^sheet S[0-9]* 2$' 1000
 expect_count err ' 1  *outdated, latest is 2; waiting for ' 100000
-"$PROGRAM" update scheme waiting new > again 2> err || [ $? = 1 ]
+expect_waiting waiting new > again
 expect_count again . 0
 expect_count err ' 2  *waiting for ' 100000
