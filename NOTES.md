@@ -1,10 +1,10 @@
 # Notes
 
 ## Open questions about the spec
-- **Which sheets is a notice "in favor of"?** Those in use that replace its sheet when it's logged.
-  Say that construction S1 went into S2, and S2 was split again before Ann's notice for S1. That
-  notice is in favor of S2's successors and not of S2, so if she holds draft A of S2 and has to
-  wait, she's sent its last draft, B. The alternative is to leave her on A.
+- **May a list send a draft successor of a construction drawing that was recalled?** I take it that
+  it may, since they no longer hold the drawing. Say that Ann is listed for S1 and holds it at 1, S1
+  is split into draft S2, and just S1 is recalled. The split listed her for S2, so she's sent the
+  draft. To prevent that, recall S2 too, or list her `for construction`.
 
 ## Rules that must always hold
 1. Revisions are ordered by the declared scheme, so ten follows nine.
@@ -12,12 +12,18 @@
 3. Anyone holding a sheet that was split is sent all of its successors, once each, when they're
    ready. That includes whoever was sent its last revision meanwhile.
 4. Nobody is left with an outdated or withdrawn drawing, unless I'm told that they have to wait.
-5. Nobody is sent a drawing that they already have, that's outdated, or that replaces nothing of
-   theirs. A split sheet is sent only at its last revision, to a holder who has to wait.
+5. Nobody is sent a drawing that they already have, that's outdated, or that neither replaces
+   something of theirs nor is due by their list. A split sheet is sent only at its last revision, to
+   a holder who has to wait.
 6. Each recipient gets at most one packet, and equal packets share one transmittal.
 7. Once I add the new transmittals to the history, there's nothing more to send.
 8. Nobody then holds an earlier revision of a sheet than its last, unless the last is a draft that
    would take the place of a construction drawing.
+9. Everyone then holds the latest revision of every sheet that's due by their list, unless it
+   replaces something that's waiting.
+10. After `recall *`, its recipients have no rows and get no packets, until a later line sends or
+    lists something for them.
+11. A list never replaces a construction drawing with a draft.
 
 ## Other rules
 - A packet is what one recipient is handed, so the fewest packets are one for each recipient who
@@ -37,7 +43,7 @@
 - New transmittals follow the style of the last logged number that ends in a digit, from the highest
   with that prefix. If there's none, they start at T-1.
 - A logged transmittal is refused if its number is repeated, it lists a sheet twice, or it has no
-  recipients or no contents.
+  recipients or no contents. A recall counts as contents, but not as listing a sheet.
 - A split, a withdrawal or a notice is refused if no earlier line names its sheet. A sheet is split
   or withdrawn only once, and never into a sheet that already has been.
 - An old revision of a split or withdrawn sheet may be logged as sent. Its recipients then hold it,
@@ -46,3 +52,12 @@
   they wait, then holds a construction drawing. From then on they wait for draft successors too.
 - If a notice named a successor that was never sent, and that's then split or withdrawn, its
   recipients get a notice for it too.
+- A notice is in favor of the sheets in use that replace its sheet when it's logged. If S1 went into
+  S2, and S2 was split again before the notice for S1, it favors S2's successors and not S2.
+- Someone who's still owed a sheet that was then split is due all of its successors, as a holder is,
+  even one that was recalled. Recalling the split sheet itself ends that.
+- Recalling a split sheet doesn't recall its successors. They stay owed if its notice has gone out,
+  and listed if the split listed them.
+- A pattern ignores case and invisible characters, even after its `*`. Accents count, so `E*`
+  doesn't match É1.
+- A `distribute` or a `recall` is a record, so a history that names no sheet yet needn't be empty.
