@@ -3,6 +3,7 @@ import time
 import ./holdings { Holdings }
 import ./lines { Mistake }
 import ./names { Names }
+import ./patterns { Beginnings, Pattern }
 import ./register { Refusal, Register, SheetId }
 import ./revisions { Revision }
 import ./scheme { Scheme }
@@ -14,23 +15,30 @@ pub type History {
   pub readonly transmittals: Names = Names.new(),
   pub readonly recipients: Names = Names.new(),
   pub readonly holdings: List<Holdings> = [],  // One for each of `recipients`.
+  beginnings: Beginnings = Beginnings.new(),
   open: OpenTransmittal? = none,
 }
   // Whatever is logged, nobody stops being due the successors of a drawing that they were sent, and
-  // a construction drawing's are due for construction.
+  // a construction drawing's are due for construction. Only a recall ends that.
   claim every holdings in @holdings { holdings.forget_nothing(@register) }
   // Sending a revision to anyone makes every earlier one outdated for everyone.
   claim every holdings in @holdings { holdings.are_released(@register) }
   claim every _, revision in @register.latest { @scheme.place(revision) is not none }
 
 // The transmittal whose lines are being read.
-type OpenTransmittal { number: Text, recipients: Set<Size> = Set(), listed: Set<SheetId> = Set() }
+type OpenTransmittal {
+  number: Text,
+  recipients: Set<Size> = Set(),
+  listed: Set<SheetId> = Set(),
+  has_recall: Bool = false,
+}
 
 table Keyword | form: Str {
   transmittal | "transmittal NUMBER DATE [TITLE]"
   to          | "to RECIPIENT"
   sheet       | "sheet SHEET REVISION [TITLE]"
   notice      | "notice SHEET [REASON]"
+  recall      | "recall PATTERN..."
   release     | "release SHEET REVISION [TITLE]"
   split       | "split SHEET into SHEET..."
   withdraw    | "withdraw SHEET"
@@ -38,17 +46,19 @@ table Keyword | form: Str {
 
 pub fn History.new(take scheme: Scheme) -> History { History { scheme } }
 
-// Every record names a sheet, once its transmittal has ended.
-pub fn History.is_empty(self) -> Bool { @sheets.spellings.is_empty() }
+// Every record names a sheet or a recipient, once its transmittal has ended.
+pub fn History.is_empty(self) -> Bool {
+  @sheets.spellings.is_empty() and @recipients.spellings.is_empty()
+}
 
 pub fn History.sheet_name(self, sheet: SheetId) -> Str { @sheets.spellings[Int(sheet)] }
 
 // After a failure the line may be half applied, so the history mustn't be used.
 pub fn History.replay(edit self, words: [Str]) {
-  // Only a sheet or a notice changes what anyone holds. A split or a withdrawal tells nobody.
+  // Only a transmittal's contents change what anyone holds. A split or a withdrawal tells nobody.
   claim if succeeds
       and words.size > 0
-      and Keyword.from_name(words[0]) is not some(:sheet | :notice) {
+      and Keyword.from_name(words[0]) is not some(:sheet | :notice | :recall) {
     (old @holdings).size <= @holdings.size
       and every recipient, before in old @holdings { identical(@holdings[recipient], before) }
   }
@@ -68,14 +78,14 @@ pub fn History.replay(edit self, words: [Str]) {
     fail Mistake { message: "expected one of {keywords}, but found {first}" }
   }
 
-  if keyword is not (:to | :sheet | :notice) { @end_transmittal() }
+  if keyword is not (:to | :sheet | :notice | :recall) { @end_transmittal() }
   @apply(keyword, words[1..]) catch Refusal(refusal) { fail Mistake { message: @explain(refusal) } }
 }
 
 // Call this at the end of each file too.
 pub fn History.end_transmittal(edit self) {
   ended = @open.take() else return
-  if ended.listed.is_empty() {
+  if ended.listed.is_empty() and not ended.has_recall {
     fail Mistake { message: "transmittal {ended.number} ends with no sheets or notices" }
   }
 }
@@ -86,6 +96,7 @@ fn History.apply(edit self, keyword: Keyword, rest: [Str]) {
     (:to, [_, ..]) => @add_recipient(rest.join(" "))
     (:sheet, [name, label, ..]) => @send_sheet(name, label)
     (:notice, [name, ..]) => @send_notice(name)
+    (:recall, [_, ..]) => for word in rest { @recall(@read_pattern(word)) }
     (:release, [name, label, ..]) => _ = @release(name, label)
     (:split, [name, "into", _, ..]) => @retire(name, rest[2..])
     (:withdraw, [name]) => @retire(name, [])
@@ -119,6 +130,10 @@ fn History.add_recipient(edit self, name: Str) {
   // This is what a transmittal that has lost its header looks like.
   if not open.listed.is_empty() {
     fail Mistake { message: "recipients have to come before a transmittal's sheets and notices" }
+  }
+
+  if open.has_recall {
+    fail Mistake { message: "recipients have to come before a transmittal's recalls" }
   }
 
   open.recipients.add(@recipients.find_or_add(name))
@@ -197,6 +212,27 @@ fn History.send_notice(edit self, name: Str) {
   }
 }
 
+fn History.recall(edit self, pattern: Pattern) {
+  recipients = @addressees()
+  if edit @open is some(open) { open.has_recall = true }
+  for recipient in recipients { @holdings[recipient].receive_recall(pattern.sheets) }
+}
+
+fn History.read_pattern(edit self, word: Str) -> Pattern {
+  beginning = patterns.beginning_of(word) else return Pattern { sheets: [@known_sheet(word)] }
+  @beginnings.pattern(beginning, @sheets)
+}
+
+// Who the open transmittal's contents go to.
+fn History.addressees(self) -> List<Size> {
+  open = @open else fail outside_transmittal()
+  if open.recipients.is_empty() {
+    fail Mistake { message: "transmittal {open.number} has no recipients" }
+  }
+
+  open.recipients.keys()
+}
+
 // Lists the sheet in the open transmittal, and returns who it goes to.
 fn History.enclose(edit self, sheet: SheetId) -> List<Size> {
   claim if succeeds {
@@ -204,12 +240,8 @@ fn History.enclose(edit self, sheet: SheetId) -> List<Size> {
       and every recipient: Size { result.has(recipient) == (old self).is_addressed(recipient) }
   }
 
-  edit open = @open else fail outside_transmittal()
-  if open.recipients.is_empty() {
-    fail Mistake { message: "transmittal {open.number} has no recipients" }
-  }
-
-  if open.listed.add(sheet) { return open.recipients.keys() }
+  recipients = @addressees()
+  if edit @open is some(open) and open.listed.add(sheet) { return recipients }
   fail Mistake { message: "{@sheet_name(sheet)} is listed twice in one transmittal" }
 }
 
@@ -224,7 +256,7 @@ fn History.release(edit self, name: Str, label: Str) -> (SheetId, Revision) {
 
   revision = @scheme.revision(label)
     else fail Mistake { message: "revision {label} isn't in the scheme" }
-  sheet = SheetId(@sheets.find_or_add(name))
+  sheet = @find_or_add_sheet(name)
   @register.release(sheet, revision)
   (sheet, revision)
 }
@@ -246,12 +278,19 @@ fn History.retire(edit self, name: Str, successor_names: [Str]) {
     invariant every done, id in successors.keys() { @sheets.find(successor_names[done]) == Int(id) }
 
     lines.check_listed(successor)
-    if not successors.add(SheetId(@sheets.find_or_add(successor))) {
+    if not successors.add(@find_or_add_sheet(successor)) {
       fail Mistake { message: "{successor} is listed twice in one split" }
     }
   }
 
   @register.retire(sheet, successors.into_list())
+}
+
+fn History.find_or_add_sheet(edit self, name: Str) -> SheetId {
+  known_count = @sheets.spellings.size
+  number = @sheets.find_or_add(name)
+  if number == known_count { @beginnings.add_sheet(SheetId(number), @sheets.key(number)) }
+  SheetId(number)
 }
 
 // A mistyped name has to be refused, or the sheet that was meant would stay in use.

@@ -50,6 +50,27 @@ test "a notice reaches only its transmittal's recipients" {
     == ["Ann Lee: S1 A, S2 B", "Bo: S2 B, S3 A, S4 promised"]
 }
 
+const second = "transmittal T2 2026-04-01; to Bo"
+
+test "a recall takes the matching sheets from just its transmittal's recipients" {
+  expect held_after("{issued}; {second}; recall s1") == ["Ann Lee: S1 A, S2 B", "Bo: S2 B"]
+  expect held_after("{issued}; {second}; recall {each("*", "s*", "S2 S1", "S1*; recall S2 S1")}")
+    == ["Ann Lee: S1 A, S2 B", "Bo: "]
+  expect held_after("{issued}; release S3 A; {second}; recall S3 X*") == held_after(issued)
+}
+
+test "a recall takes a sheet that's split, withdrawn or only owed" {
+  retired = "{issued}; split S1 into S3 S4; withdraw S2; {second}"
+  expect held_after("{retired}; recall S1 S2")[1] == "Bo: "
+  expect held_after("{retired}; notice S1; recall S1 S3")[1] == "Bo: S2 B, S4 promised"
+}
+
+test "a transmittal may both recall and send a sheet, and its lines take effect in order" {
+  expect held_after("{issued}; {second}; recall *; sheet S2 A")[1] == "Bo: S2 A"
+  expect held_after("{issued}; {second}; sheet S2 C; recall S2")[1] == "Bo: S1 A"
+  expect held_after("{issued}; {second}; recall S*; sheet S3 A; recall S*")[1] == "Bo: "
+}
+
 fn expect_refused(more: Str, message: Str) {
   expect (history_of("{issued}; {more}").sheets.spellings.join(" ") catch e { e.message })
     == message
@@ -58,7 +79,7 @@ fn expect_refused(more: Str, message: Str) {
 test "a line of the wrong form is refused" {
   expect_refused(
     "send S1",
-    "expected one of transmittal, to, sheet, notice, release, split, withdraw, but found send",
+    "expected one of transmittal, to, sheet, notice, recall, release, split, withdraw, but found send",
   )
   expect_refused("sheet S3", "expected sheet SHEET REVISION [TITLE]")
   expect_refused("split S1 S3 S4", "expected split SHEET into SHEET...")
@@ -95,4 +116,16 @@ test "a split or a withdrawal that contradicts the records is refused" {
     "withdraw S1; {each("withdraw S1", "split S1 into S3", "split S2 into S1", "release S1 B")}",
     "S1 has already been split or withdrawn",
   )
+}
+
+test "a recall that's out of place, or has no pattern, is refused" {
+  expect_refused("recall", "expected recall PATTERN...")
+  expect_refused("release S1 B; recall *", outside_transmittal().message)
+  expect_refused("transmittal T2 2026-04-01; recall *", "transmittal T2 has no recipients")
+  expect_refused(
+    "{second}; recall X*; to Cy",
+    "recipients have to come before a transmittal's recalls",
+  )
+  expect_refused("recall S1; sheet S1 B", "S1 is listed twice in one transmittal")
+  expect_refused("recall S1 s9; release S9 A", "no earlier line has the sheet s9")
 }

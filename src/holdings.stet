@@ -10,11 +10,15 @@ pub data Holding {
   replaces_construction: Bool = false,
 }
 
+// A recall took this sheet from them, after this many drawings had been sent to them.
+pub data Recall { sheet: SheetId, sent_before: Int }
+
 pub type Holdings {
   pub readonly sheets: Map<SheetId, Holding> = Map(),
   // These had `replaces_construction` until their own notices came.
   pub readonly once_favored: Set<SheetId> = Set(),
   pub readonly ever_sent: ProofOnly<List<(SheetId, Revision)>> = proof_only([]),
+  pub readonly recalls: ProofOnly<List<Recall>> = proof_only([]),
 }
   // They're never thought to have a drawing that they weren't sent.
   claim every sheet, holding in @sheets {
@@ -53,11 +57,22 @@ pub spec fn Holdings.lead_to(self, register: Register, next: SheetId, stage: Sta
   }
 }
 
-// Whether they have, or are still due, every replacement of every drawing that they were ever sent.
+// Whether, since the drawing at this place in `ever_sent`, a recall has taken `next` from them, or
+// a sheet that it replaces.
+pub spec fn Holdings.is_recalled_since(self, register: Register, at: Int, next: SheetId) -> Bool {
+  any recall in @recalls {
+    at < recall.sent_before and register.is_replacement(recall.sheet, next)
+  }
+}
+
+// Whether they have, or are still due, every replacement of every drawing that they were ever sent,
+// apart from what's been recalled since.
 pub spec fn Holdings.forget_nothing(self, register: Register) -> Bool {
-  every sheet: SheetId, revision: Revision, next: SheetId {
-    if @ever_sent.has((sheet, revision)) and register.is_replacement(sheet, next) {
-      @lead_to(register, next, revision.stage)
+  every at, sent in @ever_sent {
+    every next: SheetId {
+      if register.is_replacement(sent.0, next) {
+        @lead_to(register, next, sent.1.stage) or @is_recalled_since(register, at, next)
+      }
     }
   }
 }
@@ -164,5 +179,15 @@ pub fn Holdings.receive_notice(edit self, sheet: SheetId, replacements: Set<Shee
   for replacement in replacements {
     edit holding = @sheets.get_or_insert(replacement, Holding {})
     if given_up.needs_construction() { holding.replaces_construction = true }
+  }
+}
+
+// They no longer hold these sheets or are owed them, and no notice counts as in their favor.
+pub fn Holdings.receive_recall(edit self, recalled: [SheetId]) {
+  for sheet in recalled {
+    @once_favored.swap_remove(sheet)
+    if @sheets.swap_remove(sheet) is not none {
+      @recalls = proof_only(@recalls + [Recall { sheet, sent_before: @ever_sent.size }])
+    }
   }
 }

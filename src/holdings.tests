@@ -38,3 +38,17 @@ test "a notice for a sheet that they don't hold changes nothing" {
   holdings.receive_notice(1, Set.of([2]))
   expect holdings.sheets.is_empty()
 }
+
+test "a recall forgets the notices in favor of its sheets, and of no others" {
+  var holdings = Holdings.new()
+  holdings.receive(1, construction(4))
+  holdings.receive_notice(1, Set.of([2, 3]))
+  holdings.receive_notice(2, Set.of([4]))
+  holdings.receive_recall([2, 3])
+  holdings.receive(3, draft(1))
+  expect holdings.once_favored.is_empty()
+  expect holdings.sheets == Map.of_pairs([
+    (3, Holding { drawing: draft(1) }),
+    (4, Holding { replaces_construction: true }),
+  ])
+}

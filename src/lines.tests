@@ -31,6 +31,19 @@ test "a split records every word that's a name, and refuses any other, wherever 
   }
 }
 
+test "a pattern is refused just if it isn't fit to be listed, or has a * before its end" {
+  pieces = ["", "x", "#", ",", "*", "\u{200b}"]
+  word = "{each(pieces)}{each(pieces)}{each(pieces)}{each("7", "*", "*\u{200b}")}"
+  visible = word.replace("\u{200b}", "")
+  line = "recall {each(lists).replace("*", word)}"
+  records = "release K A; release L A; transmittal T1 2026-01-05; to Ann; sheet {word} A; {line}"
+  if visible.has(',') or visible.starts_with("#") or visible[..visible.size - 1].has('*') {
+    expect history_of(records) fails Mistake { message } and message.contains(word)
+  } else {
+    expect history_of(records).holdings[0].sheets.is_empty()
+  }
+}
+
 test "any word may be in a comment, a recipient's name, a title or a reason" {
   (word, _) = each_word()
   history = history_of(

@@ -87,7 +87,8 @@ fn check(history: History, options: Check) -> Outcome {
     result == if is_settled { :up_to_date } else { :outstanding }
   }
 
-  // It never passes while anyone lacks a replacement for a drawing that they were once sent.
+  // It never passes while anyone lacks a replacement for a drawing that they were once sent, unless
+  // that's been recalled.
   claim if succeeds and result == :up_to_date {
     every holdings in history.holdings { has_every_replacement(history.register, holdings) }
   } by {

@@ -331,6 +331,17 @@ test "the wait for a construction drawing outlasts a split of the draft" with sc
   })
 }
 
+test "a recall of a mistyped sheet is refused" with scenarios {
+  with_tool(() => {
+    write_history(
+      "transmittal T-1 2026-03-02; to Ann; sheet A-101 1; "
+        + "transmittal T-2 2026-03-09; to Ann; recall A-1O1"
+    )
+    expect run_command("check scheme history")
+      == refusal("history:6: no earlier line has the sheet A-1O1")
+  })
+}
+
 test "both commands print what the model does, and exit as it does" (seed: u64) with scenarios {
   with_tool(() => {
     var rng = random.new(seed), firm = Model.new(edit rng)
@@ -443,7 +454,11 @@ test "a history that was wiped is refused" with scenarios {
 
 test "the files are refused as empty just if none of them has a record" with scenarios {
   unrecorded: List<Text> = ["", "\u{feff}", " \t\r\n\n", "# release S1 A\n"]
-  recorded: List<Text> = ["# Log\nrelease S1 A", "transmittal T1 2026-01-05\nto Ann\nsheet S1 A\n"]
+  recorded: List<Text> = [
+    "# Log\nrelease S1 A",
+    "transmittal T1 2026-01-05\nto Ann\nsheet S1 A\n",
+    "transmittal T1 2026-01-05\nto Ann\nrecall *\n",
+  ]
   files = List.filled_by(each(1..=3), _ => each(unrecorded))
   record = each([""] + recorded)
   with_tool(() => {

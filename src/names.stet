@@ -15,6 +15,13 @@ pub fn Names.find_or_add(edit self, name: Str) -> ignorable Size {
   number
 }
 
+pub fn Names.key(self, number: Size) -> Str { @numbers.key_at(number) }
+
+// The numbers of the names whose keys begin with this one.
+pub fn Names.beginning_with(self, beginning: Str) -> List<Size> {
+  @numbers.filter_map((key, number) => if key.starts_with(beginning) { number } else { none })
+}
+
 // The name without its invisible characters, such as zero-width spaces and direction marks.
 pub fn visible_part(name: Str) -> Text {
   var visible = ""
@@ -26,7 +33,7 @@ pub fn visible_part(name: Str) -> Text {
   unicode.words(visible).join(" ")
 }
 
-fn key_of(name: Str) -> Text { unicode.name_key(visible_part(name)) }
+pub fn key_of(name: Str) -> Text { unicode.name_key(visible_part(name)) }
 
 test "a name keeps its number and its first spelling" {
   var names = Names.new()

@@ -122,14 +122,18 @@ pub spec fn all_current(register: Register, holdings: Holdings) -> Bool {
 
 // Whether, for each drawing that they were ever sent, they were sent and still hold the latest
 // revision of every sheet that replaces it, and none is a draft in place of a construction drawing.
+// That leaves out what's been recalled since.
 pub spec fn has_every_replacement(register: Register, holdings: Holdings) -> Bool {
-  every sheet: SheetId, sent: Revision, next: SheetId {
-    if holdings.ever_sent.has((sheet, sent)) and register.is_replacement(sheet, next) {
-      register.latest.get(next) is some(latest)
-        and holdings.of(next).drawing is some(held)
-        and holdings.ever_sent.has((next, held))
-        and not latest.is_later_than(held)
-        and (sent.stage == :draft or held.stage == :construction)
+  every at, sent in holdings.ever_sent {
+    every next: SheetId {
+      if register.is_replacement(sent.0, next)
+          and not holdings.is_recalled_since(register, at, next) {
+        register.latest.get(next) is some(latest)
+          and holdings.of(next).drawing is some(held)
+          and holdings.ever_sent.has((next, held))
+          and not latest.is_later_than(held)
+          and (sent.1.stage == :draft or held.stage == :construction)
+      }
     }
   }
 }
