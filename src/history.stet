@@ -1,11 +1,12 @@
 // Replays the drafting room's records a line at a time. README.md describes their format.
 import time
+import ./distribution { DistributionList }
 import ./holdings { Holdings }
 import ./lines { Mistake }
 import ./names { Names }
 import ./patterns { Beginnings, Pattern }
 import ./register { Refusal, Register, SheetId }
-import ./revisions { Revision }
+import ./revisions { Revision, Stage }
 import ./scheme { Scheme }
 
 pub type History {
@@ -14,7 +15,8 @@ pub type History {
   pub readonly sheets: Names = Names.new(),
   pub readonly transmittals: Names = Names.new(),
   pub readonly recipients: Names = Names.new(),
-  pub readonly holdings: List<Holdings> = [],  // One for each of `recipients`.
+  pub readonly holdings: List<Holdings> = [],               // One for each of `recipients`.
+  pub readonly lists: Map<Size, DistributionList> = Map(),  // For those who were ever listed.
   beginnings: Beginnings = Beginnings.new(),
   open: OpenTransmittal? = none,
 }
@@ -42,7 +44,10 @@ table Keyword | form: Str {
   release     | "release SHEET REVISION [TITLE]"
   split       | "split SHEET into SHEET..."
   withdraw    | "withdraw SHEET"
+  distribute  | "distribute PATTERN... [for construction] to RECIPIENT"
 }
+
+fn Keyword.wrong_form(self) -> Mistake { Mistake { message: "expected {@form}" } }
 
 pub fn History.new(take scheme: Scheme) -> History { History { scheme } }
 
@@ -100,7 +105,8 @@ fn History.apply(edit self, keyword: Keyword, rest: [Str]) {
     (:release, [name, label, ..]) => _ = @release(name, label)
     (:split, [name, "into", _, ..]) => @retire(name, rest[2..])
     (:withdraw, [name]) => @retire(name, [])
-    else => fail Mistake { message: "expected {keyword.form}" }
+    (:distribute, _) => @distribute(rest)
+    else => fail keyword.wrong_form()
   }
 }
 
@@ -125,7 +131,7 @@ fn History.add_recipient(edit self, name: Str) {
     }
   }
 
-  edit open = @open else fail outside_transmittal()
+  open = @open else fail outside_transmittal()
 
   // This is what a transmittal that has lost its header looks like.
   if not open.listed.is_empty() {
@@ -136,8 +142,14 @@ fn History.add_recipient(edit self, name: Str) {
     fail Mistake { message: "recipients have to come before a transmittal's recalls" }
   }
 
-  open.recipients.add(@recipients.find_or_add(name))
+  recipient = @find_or_add_recipient(name)
+  if edit @open is some(addressed) { addressed.recipients.add(recipient) }
+}
+
+fn History.find_or_add_recipient(edit self, name: Str) -> Size {
+  recipient = @recipients.find_or_add(name)
   @holdings.grow_to(@recipients.spellings.size, Holdings.new())
+  recipient
 }
 
 // Whether this recipient is on the open transmittal.
@@ -215,7 +227,30 @@ fn History.send_notice(edit self, name: Str) {
 fn History.recall(edit self, pattern: Pattern) {
   recipients = @addressees()
   if edit @open is some(open) { open.has_recall = true }
-  for recipient in recipients { @holdings[recipient].receive_recall(pattern.sheets) }
+  for recipient in recipients {
+    @holdings[recipient].receive_recall(pattern.sheets)
+    if edit @lists.get(recipient) is some(list) { list.set(pattern, none) }
+  }
+}
+
+fn History.distribute(edit self, rest: [Str]) {
+  end = rest.find_where(word => word == "to" or word == "for")
+    else fail Keyword.distribute.wrong_form()
+  (stage, name) = match rest[end..] {
+    ["to", _, ..] if end > 0 => (Stage.draft, rest[end + 1..])
+    ["for", "construction", "to", _, ..] if end > 0 => (Stage.construction, rest[end + 3..])
+    else => fail Keyword.distribute.wrong_form()
+  }
+
+  recipient = @find_or_add_recipient(name.join(" "))
+  for word in rest[..end] {
+    pattern = @read_pattern(word)
+    if pattern.beginning is none and pattern.sheets.any(sheet => @register.is_retired(sheet)) {
+      fail Mistake { message: "{word} has already been split or withdrawn" }
+    }
+
+    @lists.get_or_insert(recipient, DistributionList.new()).set(pattern, stage)
+  }
 }
 
 fn History.read_pattern(edit self, word: Str) -> Pattern {
@@ -283,14 +318,21 @@ fn History.retire(edit self, name: Str, successor_names: [Str]) {
     }
   }
 
-  @register.retire(sheet, successors.into_list())
+  into = successors.into_list()
+  @register.retire(sheet, into)
+  for _, edit list in @lists { list.follow_split(sheet, into) }
 }
 
 fn History.find_or_add_sheet(edit self, name: Str) -> SheetId {
   known_count = @sheets.spellings.size
   number = @sheets.find_or_add(name)
-  if number == known_count { @beginnings.add_sheet(SheetId(number), @sheets.key(number)) }
-  SheetId(number)
+  sheet = SheetId(number)
+  if number == known_count {
+    beginnings = @beginnings.add_sheet(sheet, @sheets.key(number))
+    for _, edit list in @lists { list.add_sheet(sheet, beginnings) }
+  }
+
+  sheet
 }
 
 // A mistyped name has to be refused, or the sheet that was meant would stay in use.

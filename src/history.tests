@@ -71,6 +71,54 @@ test "a transmittal may both recall and send a sheet, and its lines take effect 
   expect held_after("{issued}; {second}; recall S*; sheet S3 A; recall S*")[1] == "Bo: "
 }
 
+// Lists the sheets in use that each recipient is listed for. A ! means for construction.
+fn listed_after(text: Str) -> List<Text> {
+  history = history_of(text)
+  history.lists.map((recipient, list) => {
+    in_use = list.sheets.filter((sheet, _) => not history.register.is_retired(sheet))
+    sheets = in_use.map((sheet, stage) => {
+      "{history.sheet_name(sheet)}{if stage == :construction { "!" } else { "" }}"
+    })
+
+    "{history.recipients.spellings[recipient]}: {sheets.sorted().join(" ")}"
+  })
+}
+
+test "a distribute line lists its recipient for earlier and later sheets, and tells nobody" {
+  records = "{issued}; distribute s2 A* to ANN lee; distribute S* for construction to Cy; "
+    + "release a1 A; release S3 A; release B1 A"
+  expect listed_after(records) == ["Ann Lee: S2 a1", "Cy: S1! S2! S3!"]
+  expect held_after(records) == held_after(issued) + ["Cy: "]
+}
+
+test "patterns end at the first to or for, and the recipient is the rest of the line" {
+  expect listed_after("{issued}; distribute S1 to Homes for construction to let, # 2")
+    == ["Homes for construction to let, # 2: S1"]
+  expect listed_after("release TO A; distribute TO for construction to to") == ["to: TO!"]
+}
+
+test "the last line that applies decides, whenever the sheet appears" {
+  (rules, expected) = each(
+    ("distribute S* to Bo; distribute S3* for construction to Bo", "Bo: S3!"),
+    ("distribute S3* for construction to Bo; distribute S* to Bo", "Bo: S3"),
+    ("distribute * to Bo; distribute S* for construction to Bo; distribute * to Bo", "Bo: S3"),
+    ("distribute S3* to Bo; {second}; recall *", "Bo: "),
+    ("distribute * to Bo; {second}; recall S3*", "Bo: "),
+    ("distribute * to Bo; {second}; recall S3*; distribute S* to Bo", "Bo: S3"),
+  )
+  expect listed_after(each("{rules}; release S3 A", "release S3 A; {rules}")) == [expected]
+}
+
+test "a split passes a listing on to each successor that isn't listed already" {
+  listed = "release S1 A; distribute A* to Bo; distribute S1 for construction to Bo"
+  split = "split S1 into A1 B1"
+  expect listed_after("{listed}; {split}; split B1 into B2") == ["Bo: A1 B2!"]
+  expect listed_after("{listed}; {second}; recall A* B*; {split}") == ["Bo: A1! B1!"]
+  expect listed_after("{listed}; {second}; recall S1; {split}") == ["Bo: A1"]
+  expect listed_after("{listed}; {split}; {second}; recall S1 A1") == ["Bo: B1!"]
+  expect listed_after("release S1 A; {split}; distribute S* to Bo") == ["Bo: "]
+}
+
 fn expect_refused(more: Str, message: Str) {
   expect (history_of("{issued}; {more}").sheets.spellings.join(" ") catch e { e.message })
     == message
@@ -79,7 +127,8 @@ fn expect_refused(more: Str, message: Str) {
 test "a line of the wrong form is refused" {
   expect_refused(
     "send S1",
-    "expected one of transmittal, to, sheet, notice, recall, release, split, withdraw, but found send",
+    "expected one of transmittal, to, sheet, notice, recall, release, split, withdraw, distribute, "
+      + "but found send",
   )
   expect_refused("sheet S3", "expected sheet SHEET REVISION [TITLE]")
   expect_refused("split S1 S3 S4", "expected split SHEET into SHEET...")
@@ -128,4 +177,37 @@ test "a recall that's out of place, or has no pattern, is refused" {
   )
   expect_refused("recall S1; sheet S1 B", "S1 is listed twice in one transmittal")
   expect_refused("recall S1 s9; release S9 A", "no earlier line has the sheet s9")
+}
+
+test "a distribute line of the wrong form, or for a sheet that isn't in use, is refused" {
+  rest = each(
+    "",
+    "S1",
+    "S1 to",
+    "to Bo",
+    "for construction to Bo",
+    "S1 for Bo",
+    "S1 for tender to Bo",
+    "S1 for construction",
+    "S1 for construction to",
+    "S1 for construction Bo",
+    "S1 To Bo",
+  )
+  expect_refused(
+    "distribute {rest}",
+    "expected distribute PATTERN... [for construction] to RECIPIENT",
+  )
+  expect_refused("distribute S* S9 to Bo; release S9 A", "no earlier line has the sheet S9")
+  expect_refused(
+    "{each("withdraw S1", "split S1 into S3")}; distribute S2 s1 to Bo",
+    "s1 has already been split or withdrawn",
+  )
+}
+
+test "a distribute line ends the transmittal above it" {
+  expect_refused(
+    "distribute * to Bo; {each("to Cy", "sheet S3 A", "recall *")}",
+    outside_transmittal().message,
+  )
+  expect_refused("{second}; distribute * to Bo", "transmittal T2 ends with no sheets or notices")
 }

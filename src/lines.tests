@@ -35,12 +35,15 @@ test "a pattern is refused just if it isn't fit to be listed, or has a * before 
   pieces = ["", "x", "#", ",", "*", "\u{200b}"]
   word = "{each(pieces)}{each(pieces)}{each(pieces)}{each("7", "*", "*\u{200b}")}"
   visible = word.replace("\u{200b}", "")
-  line = "recall {each(lists).replace("*", word)}"
+  listed = each(lists).replace("*", word)
+  line = each("recall {listed}", "recall *; distribute {listed} to Ann")
   records = "release K A; release L A; transmittal T1 2026-01-05; to Ann; sheet {word} A; {line}"
   if visible.has(',') or visible.starts_with("#") or visible[..visible.size - 1].has('*') {
     expect history_of(records) fails Mistake { message } and message.contains(word)
   } else {
-    expect history_of(records).holdings[0].sheets.is_empty()
+    history = history_of(records)
+    expect history.holdings[0].sheets.is_empty()
+    expect history.lists.any((_, list) => list.sheets.has(2)) == line.ends_with("Ann")
   }
 }
 

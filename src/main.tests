@@ -342,6 +342,14 @@ test "a recall of a mistyped sheet is refused" with scenarios {
   })
 }
 
+test "a pattern with a * inside it is refused" with scenarios {
+  with_tool(() => {
+    write_history("release A-101 0; distribute S-* A-*1 to Ann")
+    expect run_command("update scheme history --date 2026-06-01")
+      == refusal("history:2: \"A-*1\" has a * that isn't at its end")
+  })
+}
+
 test "both commands print what the model does, and exit as it does" (seed: u64) with scenarios {
   with_tool(() => {
     var rng = random.new(seed), firm = Model.new(edit rng)
@@ -458,6 +466,7 @@ test "the files are refused as empty just if none of them has a record" with sce
     "# Log\nrelease S1 A",
     "transmittal T1 2026-01-05\nto Ann\nsheet S1 A\n",
     "transmittal T1 2026-01-05\nto Ann\nrecall *\n",
+    "distribute * to Ann\n",
   ]
   files = List.filled_by(each(1..=3), _ => each(unrecorded))
   record = each([""] + recorded)

@@ -33,9 +33,15 @@ pub fn Beginnings.pattern(edit self, beginning: Str, sheets: Names) -> Pattern {
   Pattern { beginning, sheets: matched }
 }
 
-// Call this when a sheet is first named.
-pub fn Beginnings.add_sheet(edit self, sheet: SheetId, key: Str) {
+// Call this when a sheet is first named. Returns the beginnings that match it.
+pub fn Beginnings.add_sheet(edit self, sheet: SheetId, key: Str) -> ignorable List<Text> {
+  var found = List<Text>()
   for beginning, edit matched in @matches {
-    if key.starts_with(beginning) { matched.push(sheet) }
+    if key.starts_with(beginning) {
+      matched.push(sheet)
+      found.push(beginning)
+    }
   }
+
+  found
 }
