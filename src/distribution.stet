@@ -6,14 +6,24 @@ import ./revisions { Stage }
 // What a pattern with a * says of sheets that appear later. A recall has no stage.
 data Ruling { order: Int, stage: Stage? }
 
+// Each sheet is due once its latest revision has reached this stage.
+pub type Listed = Map<SheetId, Stage>
+
 pub type DistributionList {
-  // Each is due once its latest revision has reached this stage.
-  pub readonly sheets: Map<SheetId, Stage> = Map(),
+  pub readonly sheets: Listed = Map(),
   rulings: Map<Text, Ruling> = Map(),  // The last one for each beginning.
   ruling_count: Int = 0,
 }
 
 pub fn DistributionList.new() -> DistributionList { DistributionList {} }
+
+// Everyone's lists. Someone who was never listed has none, so they cost a split nothing.
+pub type Lists = Map<Size, DistributionList>
+
+// The sheets that this recipient is listed for, each with its stage.
+pub fn listed_for(lists: Lists, recipient: Size) -> Listed {
+  if lists.get(recipient) is some(list) { list.sheets } else { Map() }
+}
 
 // Lists the matching sheets from this stage on, or with none takes them off the list.
 pub fn DistributionList.set(edit self, pattern: Pattern, stage: Stage?) {

@@ -1,6 +1,6 @@
 // Replays the drafting room's records a line at a time. README.md describes their format.
 import time
-import ./distribution { DistributionList }
+import ./distribution { DistributionList, Lists }
 import ./holdings { Holdings }
 import ./lines { Mistake }
 import ./names { Names }
@@ -15,8 +15,8 @@ pub type History {
   pub readonly sheets: Names = Names.new(),
   pub readonly transmittals: Names = Names.new(),
   pub readonly recipients: Names = Names.new(),
-  pub readonly holdings: List<Holdings> = [],               // One for each of `recipients`.
-  pub readonly lists: Map<Size, DistributionList> = Map(),  // For those who were ever listed.
+  pub readonly holdings: List<Holdings> = [],  // One for each of `recipients`.
+  pub readonly lists: Lists = Map(),
   beginnings: Beginnings = Beginnings.new(),
   open: OpenTransmittal? = none,
 }

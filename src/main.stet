@@ -4,6 +4,7 @@ import io
 import system
 import time
 import zone
+import ./distribution { listed_for }
 import ./history { History }
 import ./lines { Mistake }
 import ./packets
@@ -11,7 +12,7 @@ import ./register { SheetId }
 import ./report
 import ./revisions { Revision }
 import ./scheme { Scheme }
-import ./standing { all_current, has_every_replacement, is_current, must_wait }
+import ./standing { all_current, has_every_replacement, is_current, is_missing, must_wait }
 import ./writing
 
 // Finds who holds an outdated drawing, and writes the transmittals that bring them up to date.
@@ -82,7 +83,12 @@ fn print(text: Str) {
 }
 
 fn check(history: History, options: Check) -> Outcome {
-  spec is_settled = every holdings in history.holdings { all_current(history.register, holdings) }
+  spec is_settled = every recipient, holdings in history.holdings {
+    all_current(history.register, holdings) and every sheet: SheetId {
+      not is_missing(history.register, holdings, listed_for(history.lists, recipient), sheet)
+    }
+  }
+
   claim if succeeds {
     result == if is_settled { :up_to_date } else { :outstanding }
   }
@@ -110,14 +116,18 @@ fn check(history: History, options: Check) -> Outcome {
     }
   }
 
-  // Its table has just the holdings that aren't current, or all of them if it's asked.
+  // Its table has just the holdings that aren't current, or all of them if it's asked, and the
+  // sheets that are missing by someone's list.
   claim if succeeds and not is_settled { report.table_of returned _ }
   claim before report.table_of(_, listed) {
     every recipient, holdings in history.holdings {
       every sheet: SheetId {
         report.lists(listed, recipient, sheet)
-          == (holdings.sheets.has(sheet)
-            and (options.all or not is_current(history.register, holdings, sheet)))
+          == if holdings.sheets.has(sheet) {
+            options.all or not is_current(history.register, holdings, sheet)
+          } else {
+            is_missing(history.register, holdings, listed_for(history.lists, recipient), sheet)
+          }
       }
     }
   }
@@ -144,7 +154,7 @@ fn update(history: History, options: Update) -> Outcome {
     result == if someone_waits { :outstanding } else { :up_to_date }
   }
 
-  planned = packets.plan(history.register, history.holdings)
+  planned = packets.plan(history.register, history.holdings, history.lists)
   print(writing.transmittals(history, planned, options.date else today()))
 
   waiting = report.findings(history, :waiting)

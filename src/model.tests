@@ -321,7 +321,7 @@ fn replayed(text: Str) -> History {
 
 fn program_output(text: Str) -> Text {
   history = replayed(text)
-  planned = packets.plan(history.register, history.holdings)
+  planned = packets.plan(history.register, history.holdings, history.lists)
   writing.transmittals(history, planned, time.Date { year: 2026, month: 1, day: 6 })
 }
 

@@ -1,9 +1,13 @@
 // Works out what to send to whom.
 part proofs/packets
 
+import ./distribution { Listed, Lists, listed_for }
 import ./holdings { Holding, Holdings }
 import ./register { Register, SheetId }
-import ./standing { holds_up, is_current, is_due_meanwhile, must_wait, standing_of }
+import ./standing {
+  holds_up, is_current, is_due_by_list, is_due_meanwhile, is_missing, missing_sheets, must_wait,
+  standing_of,
+}
 
 // What one recipient is handed: sheets at their latest revisions, and notices for retired sheets.
 // Both lists are sorted, so that packets with the same contents are equal.
@@ -20,9 +24,11 @@ pub fn Packet.is_empty(self) -> Bool {
 }
 
 // They need a sheet if it replaces something of theirs that needn't wait, and they don't have its
-// latest revision. They also need the last revision of a split sheet that's due while they wait.
-pub spec fn needs(register: Register, holdings: Holdings, next: SheetId) -> Bool {
+// latest revision. They also need the last revision of a split sheet that's due while they wait,
+// and what's missing by their list.
+pub spec fn needs(register: Register, holdings: Holdings, listed: Listed, next: SheetId) -> Bool {
   is_due_meanwhile(register, holdings, next)
+    or is_missing(register, holdings, listed, next)
     or (not has_latest(register, holdings, next) and any sheet, _ in holdings.sheets {
       register.is_replacement(sheet, next) and not must_wait(register, holdings, sheet)
     })
@@ -44,17 +50,20 @@ pub spec fn is_for_construction(register: Register, sheet: SheetId) -> Bool {
   register.latest.get(sheet) is some(latest) and latest.stage == :construction
 }
 
-pub fn packet_for(register: Register, holdings: Holdings) -> Packet {
+pub fn packet_for(register: Register, holdings: Holdings, listed: Listed = Map()) -> Packet {
   // The packet has just what they need, once each.
-  claim every next: SheetId { result.sheets.has(next) == needs(register, holdings, next) }
+  claim every next: SheetId {
+    result.sheets.has(next) == needs(register, holdings, listed, next)
+  }
+
   claim every sheet: SheetId {
     result.notices.has(sheet) == needs_notice(register, holdings, sheet)
   }
 
   claim result.is_empty() == every sheet: SheetId {
-    not needs(register, holdings, sheet) and not needs_notice(register, holdings, sheet)
+    not needs(register, holdings, listed, sheet) and not needs_notice(register, holdings, sheet)
   } by {
-    prove if result.sheets.size > 0 { needs(register, holdings, result.sheets[0]) }
+    prove if result.sheets.size > 0 { needs(register, holdings, listed, result.sheets[0]) }
     prove if result.notices.size > 0 { needs_notice(register, holdings, result.notices[0]) }
   }
 
@@ -99,11 +108,12 @@ pub fn packet_for(register: Register, holdings: Holdings) -> Packet {
     }
   }
 
-  var sheets = Set<SheetId>(), notices = Set<SheetId>()
+  var sheets = missing_sheets(register, holdings, listed), notices = Set<SheetId>()
   for sheet, _ in holdings.sheets {
     invariant every next: SheetId {
       sheets.has(next)
-        == ((not _rest.has(next) and is_due_meanwhile(register, holdings, next))
+        == (is_missing(register, holdings, listed, next)
+          or (not _rest.has(next) and is_due_meanwhile(register, holdings, next))
           or (not has_latest(register, holdings, next) and any done, _ in holdings.sheets {
             not _rest.has(done)
               and register.is_replacement(done, next)
@@ -130,15 +140,17 @@ pub fn packet_for(register: Register, holdings: Holdings) -> Packet {
 }
 
 // Returns one transmittal for each different packet that someone needs.
-pub fn plan(register: Register, everyone: [Holdings]) -> List<Transmittal> {
+pub fn plan(register: Register, everyone: [Holdings], lists: Lists) -> List<Transmittal> {
   // Everyone who needs a packet is on a transmittal, and gets that packet and no other.
   claim every recipient, holdings in everyone {
-    packet_for(register, holdings).is_empty() or result.any(sent => sent.recipients.has(recipient))
+    packet_for(register, holdings, listed_for(lists, recipient)).is_empty()
+      or result.any(sent => sent.recipients.has(recipient))
   }
 
   claim every sent in result {
     every recipient in sent.recipients {
-      recipient < everyone.size and sent.packet == packet_for(register, everyone[recipient])
+      recipient < everyone.size
+        and sent.packet == packet_for(register, everyone[recipient], listed_for(lists, recipient))
     }
   }
 
@@ -150,7 +162,10 @@ pub fn plan(register: Register, everyone: [Holdings]) -> List<Transmittal> {
   claim result.all_distinct(sent => sent.packet)
   claim every sent in result { sent.recipients.all_distinct(recipient => recipient) }
 
-  packets = everyone.map(holdings => packet_for(register, holdings))
+  packets = List.filled_by(everyone.size, recipient => {
+    packet_for(register, everyone[recipient], listed_for(lists, recipient))
+  })
+
   var groups = Map<Packet, List<Size>>()
   for recipient, packet in packets {
     invariant every contents, recipients in groups {

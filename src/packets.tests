@@ -89,8 +89,38 @@ test "recipients with the same needs share a transmittal, and nobody is on two" 
     holding([(1, draft(1)), (2, draft(3))]),
     holding([(2, draft(2)), (1, draft(2))]),
   ]
-  expect plan(register, everyone) == [
+  expect plan(register, everyone, Map()) == [
     Transmittal { recipients: [0, 3], packet: Packet { sheets: [1, 2], notices: [] } },
     Transmittal { recipients: [2], packet: Packet { sheets: [1], notices: [] } },
   ]
+}
+
+test "a list adds the sheets in use that have reached its stage, and that they don't have" {
+  register = register_of(
+    [(1, draft(1)), (2, draft(1)), (3, construction(0)), (4, construction(0)), (5, draft(1))],
+    [(5, [6])],
+  )
+  listed: Listed = Map.of_pairs([
+    (1, :draft),
+    (2, :construction),
+    (3, :construction),
+    (4, :draft),
+    (5, :draft),
+    (6, :draft),
+  ])
+  expect packet_for(register, holding([(4, construction(0))]), listed)
+    == Packet { sheets: [1, 3], notices: [] }
+}
+
+test "a list sends no successor of a sheet that's held or owed, while the split waits" {
+  register = register_of([(3, construction(0)), (4, draft(1))], [(1, [2]), (2, [3, 4])])
+  listed: Listed = Map.of_pairs([(3, :draft), (4, :draft)])
+  var builder = holding([(1, construction(1))])
+  expect packet_for(register, builder, listed).is_empty()
+
+  builder.receive_notice(1, Set.of([2]))
+  expect packet_for(register, builder, listed).is_empty()
+
+  builder.receive_recall([2])
+  expect packet_for(register, builder, listed) == Packet { sheets: [3, 4], notices: [] }
 }

@@ -1,11 +1,13 @@
 // The table of who holds what, for people to read.
 import unicode
+import ./distribution { listed_for }
 import ./history { History }
-import ./holdings { Holding, Holdings }
-import ./register { Register, SheetId }
-import ./standing { Standing, is_current, must_wait, standing_of }
+import ./holdings { Holding }
+import ./register { SheetId }
+import ./standing { Standing, is_current, is_missing, missing_sheets, must_wait, standing_of }
 
-pub data Finding { recipient: Size, sheet: SheetId, holding: Holding, standing: Standing }
+// With no holding, the sheet is missing from what their list says that they should have.
+pub data Finding { recipient: Size, sheet: SheetId, holding: Holding?, standing: Standing }
 
 pub type Selection = all | outstanding | waiting
 
@@ -17,11 +19,17 @@ table is_wanted(selection: Selection, standing: Standing) -> Bool {
   :waiting     | _              => false
 }
 
-pub spec fn Selection.has(self, register: Register, holdings: Holdings, sheet: SheetId) -> Bool {
-  holdings.sheets.has(sheet) and match self {
+pub spec fn Selection.has(self, history: History, recipient: Size, sheet: SheetId) -> Bool {
+  holdings = history.holdings.get(recipient) else return false
+  if not holdings.sheets.has(sheet) {
+    return self != :waiting
+      and is_missing(history.register, holdings, listed_for(history.lists, recipient), sheet)
+  }
+
+  match self {
     :all => true
-    :outstanding => not is_current(register, holdings, sheet)
-    :waiting => must_wait(register, holdings, sheet)
+    :outstanding => not is_current(history.register, holdings, sheet)
+    :waiting => must_wait(history.register, holdings, sheet)
   }
 }
 
@@ -31,34 +39,41 @@ pub spec fn lists(found: [Finding], recipient: Int, sheet: SheetId) -> Bool {
 
 pub spec fn Finding.is_right(self, history: History, selection: Selection) -> Bool {
   history.holdings.get(@recipient) is some(holdings)
-    and selection.has(history.register, holdings, @sheet)
+    and selection.has(history, @recipient, @sheet)
     and holdings.sheets.get(@sheet) == @holding
     and (@standing is :current) == is_current(history.register, holdings, @sheet)
     and (@standing is :waiting(_, _)) == must_wait(history.register, holdings, @sheet)
 }
 
-// Lists the holdings that are selected, in the order that their names first appear.
+// Lists the holdings and the missing sheets that are selected, in the order that their names first
+// appear.
 pub fn findings(history: History, selection: Selection) -> List<Finding> {
   claim every finding in result { finding.is_right(history, selection) }
-  claim every recipient, holdings in history.holdings {
+  claim every recipient in 0..history.holdings.size {
     every sheet: SheetId {
-      if selection.has(history.register, holdings, sheet) { lists(result, recipient, sheet) }
+      if selection.has(history, recipient, sheet) { lists(result, recipient, sheet) }
     }
   }
 
   var found = List<Finding>()
   for recipient, holdings in history.holdings {
     spec before = found
-    sheets = holdings.sheets.keys().sorted()
+    missing = missing_sheets(history.register, holdings, listed_for(history.lists, recipient))
+    sheets = (holdings.sheets.keys() + missing.keys()).sorted()
     for at, sheet in sheets {
       invariant every finding in found { finding.is_right(history, selection) }
       invariant before.is_prefix_of(found)
       invariant every done in sheets[..at] {
-        if selection.has(history.register, holdings, done) { lists(found, recipient, done) }
+        if selection.has(history, recipient, done) { lists(found, recipient, done) }
       }
 
-      holding = holdings.sheets[sheet]
-      standing = standing_of(history.register, holdings, sheet)
+      holding = holdings.sheets.get(sheet)
+      standing = if holding is none {
+        Standing.outdated(history.register.latest[sheet])
+      } else {
+        standing_of(history.register, holdings, sheet)
+      }
+
       if is_wanted(selection, standing) {
         found.push(Finding { recipient, sheet, holding, standing })
       }
@@ -71,7 +86,7 @@ pub fn findings(history: History, selection: Selection) -> List<Finding> {
 pub fn table_of(history: History, found: [Finding]) -> Text {
   var rows: List<List<Text>> = [["RECIPIENT", "SHEET", "HOLDS", "STATUS"]]
   for finding in found {
-    held = if finding.holding.drawing is some(revision) {
+    held = if finding.holding?.drawing is some(revision) {
       history.scheme.label(revision)
     } else {
       "-"
@@ -94,7 +109,11 @@ fn status(history: History, finding: Finding) -> Text {
   match finding.standing {
     :current => "current"
     :outdated(latest) => {
-      fault = if finding.holding.drawing is none { "never sent" } else { "outdated" }
+      fault = match finding.holding {
+        none => "listed"
+        some(holding) => if holding.drawing is none { "never sent" } else { "outdated" }
+      }
+
       "{fault}, latest is {history.scheme.label(latest)}"
     }
     :retired(replacements) => fate(history, replacements)

@@ -1,4 +1,6 @@
 // Decides whether one holding is up to date, and if it isn't, whether it can be replaced yet.
+// Also decides which sheets a distribution list adds to someone's holdings.
+import ./distribution { Listed }
 import ./holdings { Holding, Holdings }
 import ./register { Register, SheetId }
 import ./revisions { Revision }
@@ -114,6 +116,51 @@ fn due_meanwhile(
   is_barred =
     last.stage == :draft and (holding.replaces_construction or holdings.once_favored.has(sheet))
   if last.is_later_than(held) and not is_barred { last } else { none }
+}
+
+// Whether they're listed for a sheet in use, and its latest revision is one that they're listed
+// for.
+pub spec fn is_due_by_list(register: Register, listed: Listed, sheet: SheetId) -> Bool {
+  listed.get(sheet) is some(stage)
+    and not register.retired.has(sheet)
+    and register.latest.get(sheet) is some(latest)
+    and (stage == :draft or latest.stage == :construction)
+}
+
+// Whether it's due by their list, and they neither hold nor are owed it or a sheet that it
+// replaces.
+pub spec fn is_missing(
+  register: Register,
+  holdings: Holdings,
+  listed: Listed,
+  next: SheetId,
+) -> Bool {
+  is_due_by_list(register, listed, next)
+    and not holdings.sheets.has(next)
+    and every sheet, _ in holdings.sheets { not register.is_replacement(sheet, next) }
+}
+
+pub fn missing_sheets(register: Register, holdings: Holdings, listed: Listed) -> Set<SheetId> {
+  claim every next: SheetId {
+    result.has(next) == is_missing(register, holdings, listed, next)
+  }
+
+  var missing = Set<SheetId>()
+  for sheet, stage in listed {
+    if holdings.sheets.has(sheet) or register.is_retired(sheet) { continue }
+    latest = register.latest.get(sheet) else continue
+    if stage == :draft or latest.stage == :construction { missing.add(sheet) }
+  }
+
+  if missing.is_empty() { return missing }
+
+  // A successor of something of theirs is left to the split's rules.
+  for sheet, _ in holdings.sheets {
+    if not register.is_retired(sheet) { continue }
+    for next in register.replacements(sheet) { missing.swap_remove(next) }
+  }
+
+  missing
 }
 
 pub spec fn all_current(register: Register, holdings: Holdings) -> Bool {

@@ -22,7 +22,7 @@ test "a number that's too long for an Int is never repeated" {
 
 fn update_after(records: Str) -> Text {
   history = history_of(records)
-  planned = packets.plan(history.register, history.holdings)
+  planned = packets.plan(history.register, history.holdings, history.lists)
   transmittals(history, planned, time.Date { year: 2026, month: 3, day: 1 })
 }
 

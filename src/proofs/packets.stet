@@ -3,9 +3,9 @@ part of packets
 
 // What someone holds once their packet is logged. The program doesn't call this: it makes the calls
 // that replaying the packet's lines does, so that there can be claims about them.
-pub fn after_logging(register: Register, holdings: Holdings) -> Holdings {
+pub fn after_logging(register: Register, holdings: Holdings, listed: Listed) -> Holdings {
   // There's nothing more to send.
-  claim if packet_for(register, result) returns left { left.is_empty() }
+  claim if packet_for(register, result, listed) returns left { left.is_empty() }
 
   // What was waiting still is, and all else is current.
   claim every sheet: SheetId {
@@ -26,10 +26,20 @@ pub fn after_logging(register: Register, holdings: Holdings) -> Holdings {
     }
   }
 
-  packet = packet_for(register, holdings)
+  // They hold the latest revision of every sheet that's due by their list, unless it replaces
+  // something of theirs that's waiting.
+  claim every next: SheetId {
+    if is_due_by_list(register, listed, next) {
+      has_latest(register, result, next) or any sheet, _ in result.sheets {
+        register.is_replacement(sheet, next) and must_wait(register, result, sheet)
+      }
+    }
+  }
+
+  packet = packet_for(register, holdings, listed)
   with_sheets = after_sheets(register, holdings, packet.sheets)
   logged = after_notices(register, with_sheets, packet.notices)
-  proof delivery_settles(register, holdings, logged)
+  proof delivery_settles(register, listed, holdings, logged)
   logged
 }
 
@@ -104,12 +114,13 @@ spec fn got_notices(
 // How the whole packet changes their holding of one sheet.
 spec fn is_delivered(
   register: Register,
+  listed: Listed,
   before: Holdings,
   after: Holdings,
   sheet: SheetId,
 ) -> Bool {
   if needs_notice(register, before, sheet) { return not after.sheets.has(sheet) }
-  is_sent = needs(register, before, sheet)
+  is_sent = needs(register, before, listed, sheet)
   after.sheets.has(sheet) == (is_sent or before.sheets.has(sheet))
     and (after.is_favored(sheet) or not before.is_favored(sheet))
     and after.of(sheet).drawing
@@ -118,8 +129,8 @@ spec fn is_delivered(
       or (is_for_construction(register, sheet) and not register.retired.has(sheet)))
 }
 
-proof fn delivery_settles(register: Register, before: Holdings, after: Holdings) {
-  require every sheet: SheetId { is_delivered(register, before, after, sheet) }
+proof fn delivery_settles(register: Register, listed: Listed, before: Holdings, after: Holdings) {
+  require every sheet: SheetId { is_delivered(register, listed, before, after, sheet) }
   claim every sheet: SheetId {
     must_wait(register, after, sheet) == must_wait(register, before, sheet)
   }
@@ -129,7 +140,7 @@ proof fn delivery_settles(register: Register, before: Holdings, after: Holdings)
   }
 
   claim every sheet: SheetId {
-    not needs(register, after, sheet) and not needs_notice(register, after, sheet)
+    not needs(register, after, listed, sheet) and not needs_notice(register, after, sheet)
   }
 
   // A last revision that's for construction can add to what's awaited, but it never ends a wait.
