@@ -500,8 +500,9 @@ test "a pattern with a * inside it is refused" with scenarios {
 }
 
 test "both commands print what the model does, and exit as it does" (seed: u64) with scenarios {
+  has_lists = each(false, true)
   with_tool(() => {
-    var rng = random.new(seed), firm = Model.new(edit rng)
+    var rng = random.new(seed), firm = Model.new(edit rng, has_lists)
     for _ in 0..6 {
       for _ in 0..rng.below(12) { firm.act(edit rng) }
       output = firm.expect_commands()

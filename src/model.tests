@@ -14,27 +14,35 @@ import ./writing
 const scheme_text = "draft B A\nconstruction 9..11"
 const labels: List<Text> = ["B", "A", "9", "10", "11"]
 const first_construction = 2
-const sheet_count = 9
+
+// Some begin with others, so that patterns overlap.
+const sheet_numbers: List<Int> = [0, 1, 10, 2, 3, 11, 100, 20, 12]
 const people = 4
 
 // Revisions are positions in `labels`. A promise has no revision.
 data Item { person: Int, sheet: Int, revision: Int?, is_construction: Bool }
 
+// A line that lists or unlists someone for a pattern. `lowest` is the earliest revision that's due.
+data Listing { person: Int, pattern: Text, lowest: Int? }
+
 // Nothing is summarized: every revision that was released or sent is kept.
 pub type Model {
   sheets_used: Int,
   people_used: Int,
+  has_lists: Bool = false,  // Whether it logs distribute and recall lines.
   text: Text = "",
   released: List<(Int, Int)> = [],
   retirements: List<(Int, List<Int>)> = [],
   items: List<Item> = [],
   favored: List<(Int, Int)> = [],  // This person gave up a construction drawing for this sheet.
+  listings: List<Listing> = [],
   transmittal_count: Int = 0,
 }
 
 // With fewer sheets and people, a history more often comes back to the same holding.
-pub fn Model.new(edit rng: random.Rng) -> Model {
-  Model { sheets_used: 3 + rng.below(sheet_count - 2), people_used: 1 + rng.below(people) }
+pub fn Model.new(edit rng: random.Rng, has_lists: Bool) -> Model {
+  sheets_used = 3 + rng.below(sheet_numbers.size - 2)
+  Model { sheets_used, people_used: 1 + rng.below(people), has_lists }
 }
 
 fn Model.latest(self, sheet: Int) -> Int? {
@@ -82,11 +90,31 @@ fn Model.last_if_behind(self, person: Int, sheet: Int) -> Text? {
   if held < last and not is_barred { labels[last] } else { none }
 }
 
+fn matches(pattern: Str, sheet: Int) -> Bool {
+  beginning = pattern.strip_suffix("*") else return pattern == "S{sheet}"
+  "S{sheet}".starts_with(beginning)
+}
+
+// The earliest revision of the sheet that this person is listed for.
+fn Model.listed(self, person: Int, sheet: Int) -> Int? {
+  (try @listings.last_where(line => line.person == person and matches(line.pattern, sheet))).lowest
+}
+
+// The label of the sheet's latest revision, if it's due by this person's list, and is neither
+// theirs nor to replace something of theirs.
+fn Model.due_by_list(self, person: Int, sheet: Int) -> Text? {
+  lowest = try @listed(person, sheet)
+  latest = try @latest(sheet)
+  is_covered = @items.any(item => item.person == person and @successors(item.sheet).has(sheet))
+  if @is_retired(sheet) or latest < lowest or is_covered { none } else { labels[latest] }
+}
+
 // Returns the lines that this person needs, sorted.
 fn Model.needs(self, person: Int) -> List<Text> {
   var needed = List<Text>()
   theirs = @items.filter(item => item.person == person)
-  for sheet in 0..sheet_count {
+  for sheet in sheet_numbers {
+    if @due_by_list(person, sheet) is some(latest) { needed.push("sheet S{sheet} {latest}") }
     if not theirs.any(item => item.sheet == sheet) { continue }
     if not @awaited(person, sheet).is_empty() {
       if @last_if_behind(person, sheet) is some(last) { needed.push("sheet S{sheet} {last}") }
@@ -105,9 +133,19 @@ fn Model.needs(self, person: Int) -> List<Text> {
   needed.sorted()
 }
 
-// Hands a sheet line or a notice line to one person.
+// Hands a sheet, notice or recall line to one person.
 fn Model.deliver(edit self, person: Int, line: Str) {
   words = line.words().list()
+  if words[0] == "recall" {
+    for pattern in words[1..] {
+      @items.retain(item => item.person != person or not matches(pattern, item.sheet))
+      @favored.retain(entry => entry.0 != person or not matches(pattern, entry.1))
+      @listings.push(Listing { person, pattern, lowest: none })
+    }
+
+    return
+  }
+
   sheet = words[1][1..].to_int() else panic("a sheet is S and a number")
   if words[0] == "sheet" {
     revision = labels.find_where(label => label == words[2]) else panic("it's in the scheme")
@@ -135,11 +173,26 @@ fn Model.retire(edit self, sheet: Int, into: [Int]) {
   names = into.map(next => "S{next}").join(" ")
   @text.add(if into.is_empty() { "withdraw S{sheet}\n" } else { "split S{sheet} into {names}\n" })
   @retirements.push((sheet, into))
+  for person in 0..people {
+    lowest = @listed(person, sheet) else continue
+    for next in into {
+      if @listed(person, next) is none {
+        @listings.push(Listing { person, pattern: "S{next}", lowest })
+      }
+    }
+  }
+}
+
+fn Model.distribute(edit self, patterns: [Text], is_for_construction: Bool, person: Int) {
+  condition = if is_for_construction { " for construction" } else { "" }
+  @text.add("distribute {patterns.join(" ")}{condition} to P{person}\n")
+  lowest = if is_for_construction { first_construction } else { 0 }
+  for pattern in patterns { @listings.push(Listing { person, pattern, lowest }) }
 }
 
 fn Model.send(edit self, recipients: [Int], contents: [Text]) {
   @transmittal_count += 1
-  @text.add("transmittal T{@transmittal_count} 2026-01-05\n")
+  @text.add("transmittal T-{@transmittal_count} 2026-01-05\n")
   for person in recipients {
     @text.add("to P{person}\n")
     for line in contents { @deliver(person, line) }
@@ -155,32 +208,60 @@ fn Model.may_issue(self, sheet: Int, revision: Int) -> Bool {
 // Favors drafts, since one construction revision ends all waiting for a sheet.
 fn any_revision(edit rng: random.Rng) -> Int { min(rng.below(labels.size), rng.below(labels.size)) }
 
+fn Model.any_sheet(self, edit rng: random.Rng) -> Int { sheet_numbers[rng.below(@sheets_used)] }
+
+fn Model.is_known(self, sheet: Int) -> Bool {
+  @latest(sheet) is not none or @retirements.any(entry => entry.1.has(sheet))
+}
+
+// One or two patterns that the records allow.
+fn Model.any_patterns(self, edit rng: random.Rng, may_be_retired: Bool) -> List<Text> {
+  List.filled_by(1 + rng.below(2), _ => {
+    sheet = @any_sheet(edit rng)
+    may_be_named = @is_known(sheet) and (may_be_retired or not @is_retired(sheet))
+    match rng.below(10) {
+      0 => "*"
+      1 => "S*"
+      2..=7 if may_be_named => "S{sheet}"
+      else => "S{sheet}*"
+    }
+  })
+}
+
 // Logs something that the drafting room might do, if the records allow it.
 pub fn Model.act(edit self, edit rng: random.Rng) {
-  sheet = rng.below(@sheets_used)
+  sheet = @any_sheet(edit rng)
   revision = any_revision(edit rng)
-  is_known = @latest(sheet) is not none or @retirements.any(entry => entry.1.has(sheet))
-  match rng.below(8) {
+  match rng.below(if @has_lists { 10 } else { 8 }) {
     0..=4 => @transmit(edit rng)
     5 if @may_issue(sheet, revision) => @release(sheet, revision)
-    6..=7 if is_known and not @is_retired(sheet) => {
-      drawn = Set.of(List.filled_by(rng.below(4), _ => rng.below(@sheets_used))).keys()
+    6..=7 if @is_known(sheet) and not @is_retired(sheet) => {
+      drawn = Set.of(List.filled_by(rng.below(4), _ => @any_sheet(edit rng))).keys()
       @retire(sheet, drawn.filter(next => next != sheet and not @is_retired(next)))
+    }
+    8..=9 => {
+      patterns = @any_patterns(edit rng, may_be_retired: false)
+      @distribute(patterns, rng.below(2) == 0, rng.below(@people_used))
     }
     else => {}
   }
 }
 
-// Logs a transmittal with up to three sheets and notices, in any order.
+// Logs a transmittal with up to three sheets and notices, and perhaps a recall, in any order.
 fn Model.transmit(edit self, edit rng: random.Rng) {
   var contents = List<Text>()
-  for sheet in Set.of(List.filled_by(1 + rng.below(3), _ => rng.below(@sheets_used))) {
+  for sheet in Set.of(List.filled_by(1 + rng.below(3), _ => @any_sheet(edit rng))) {
     revision = any_revision(edit rng)
     if @is_retired(sheet) and rng.below(3) > 0 {
       contents.push("notice S{sheet}")
     } else if @may_issue(sheet, revision) {
       contents.push("sheet S{sheet} {labels[revision]}")
     }
+  }
+
+  if @has_lists and rng.below(3) == 0 {
+    patterns = @any_patterns(edit rng, may_be_retired: true)
+    contents.insert(rng.below(contents.size + 1), "recall {patterns.join(" ")}")
   }
 
   if contents.is_empty() { return }
@@ -233,17 +314,24 @@ fn Model.rows(self) -> List<Text> {
   for person in @named("P") {
     for sheet in @named("S") {
       items = @items.filter(item => item.person == person and item.sheet == sheet)
+      start = "P{person}         {"S{sheet}".pad_end(7)}"
+      if @due_by_list(person, sheet) is some(latest) {
+        rows.push("{start}-      listed, latest is {latest}")
+      }
+
       if items.is_empty() { continue }
       held = items.filter_map(item => item.revision).max()
       label = if held is some(revision) { labels[revision] } else { "-" }
-      rows.push("P{person}         S{sheet}     {label.pad_end(7)}{@status(person, sheet, held)}")
+      rows.push("{start}{label.pad_end(7)}{@status(person, sheet, held)}")
     }
   }
 
   rows
 }
 
-fn table_of(rows: [Text]) -> Text { "RECIPIENT  SHEET  HOLDS  STATUS\n{rows.join("\n")}\n" }
+fn table_of(rows: [Text]) -> Text {
+  "RECIPIENT  SHEET  HOLDS  STATUS\n{rows.map(row => "{row}\n").join("")}"
+}
 
 fn listing(rows: [Text]) -> Text {
   if rows.is_empty() { "Everyone is up to date.\n" } else { table_of(rows) }
@@ -269,7 +357,7 @@ fn Model.transmittals(self, date: Str) -> Text {
   for packet, recipients in @named("P").group_by(person => @packet(person)) {
     if packet.is_empty() { continue }
     number += 1
-    text.add("\ntransmittal T{number} {date} Replacements and withdrawals\n")
+    text.add("\ntransmittal T-{number} {date} Replacements and withdrawals\n")
     for person in recipients { text.add("to P{person}\n") }
     text.add(packet)
   }
@@ -359,7 +447,7 @@ fn Model.without_reason(self, line: Str) -> Text {
 }
 
 test "the transmittals are the model's, and logging them leaves nothing to send" (seed: u64) {
-  var rng = random.new(seed), model = Model.new(edit rng)
+  var rng = random.new(seed), model = Model.new(edit rng, has_lists: each(false, true))
   for _ in 0..6 {
     for _ in 0..rng.below(25) { model.act(edit rng) }
     output = program_output(model.text)
@@ -379,7 +467,12 @@ fn Model.expect_every_order(self, pending: [Text]) {
   for line in pending {
     if line == "notice S2" and not @is_retired(2) { continue }
     var next = copy self
-    if line == "split S2 into S3" { next.retire(2, [3]) } else { next.send([0], [line]) }
+    match line {
+      "split S2 into S3" => next.retire(2, [3])
+      "distribute S2" => if not @is_retired(2) { next.distribute(["S2"], false, 0) }
+      else => next.send([0], [line])
+    }
+
     next.expect_every_order(pending.filter(other => other != line))
   }
 }
@@ -395,4 +488,37 @@ test "the model agrees on every order of notices and drafts, where two sheets jo
   model.expect_every_order([
     "notice S0", "notice S1", "sheet S2 B", "split S2 into S3", "notice S2", "sheet S3 B",
   ])
+}
+
+test "the model agrees on every order of a list, a recall, notices and a split" {
+  var model = Model { sheets_used: 4, people_used: 1 }
+  model.send([0], ["sheet S0 9"])
+  model.retire(0, [2])
+  model.release(2, 1)
+  model.release(3, each(1, first_construction))
+  model.expect_every_order([
+    "notice S0",
+    "sheet S2 B",
+    "split S2 into S3",
+    "notice S2",
+    "distribute S2",
+    each("recall S0", "recall S2", "recall S3*"),
+  ])
+}
+
+test "after recall *, nothing concerns them until a line sends or lists something" (seed: u64) {
+  var rng = random.new(seed), model = Model.new(edit rng, has_lists: true)
+  for _ in 0..rng.below(20) { model.act(edit rng) }
+  model.send([0], ["recall *"])
+  for _ in 0..20 {
+    history = replayed(model.text)
+    expect not report.table_of(history, report.findings(history, :all)).contains("P0")
+    expect not program_output(model.text).contains("P0")
+
+    var next = copy model
+    next.act(edit rng)
+    added = next.text[model.text.size..]
+    is_given = added.contains("to P0") and (added.contains("sheet") or added.contains("distribute"))
+    if not is_given { model = next }
+  }
 }
