@@ -1,6 +1,6 @@
 #!/bin/sh
 # Runs the built program on a history far larger than a real project's, on a long chain of splits,
-# and on many splits that wait.
+# on many splits that wait, and on long distribution lists.
 set -eu
 
 printf 'draft A..Z\nconstruction 0..99\n' > scheme
@@ -68,3 +68,34 @@ expect_count err ' 1  *outdated, latest is 2; waiting for ' 100000
 expect_waiting waiting new > again
 expect_count again . 0
 expect_count err ' 2  *waiting for ' 100000
+
+# 300 people are listed for 4,000 sheets: a third by one pattern, a third by name, and a third by a
+# beginning for each sheet before it appears. Then 1,000 sheets are split, and half the people leave.
+awk 'BEGIN {
+  for (person = 0; person < 300; person++) {
+    if (person == 200) for (n = 0; n < 4000; n++) print "release S" n "-a 1"
+    if (person < 100) { print "distribute * to Person " person; continue }
+    printf "distribute"
+    for (n = 0; n < 4000; n++) printf " S%d-%s", n, person < 200 ? "*" : "a"
+    print " for construction to Person " person
+  }
+}' > listed
+code=0
+"$PROGRAM" check scheme listed > out || code=$?
+[ "$code" = 1 ] || { echo "expected exit code 1, but got $code"; exit 1; }
+expect_count out ' listed, latest is 1$' 1200000
+"$PROGRAM" update scheme listed > new
+expect_count new '^to ' 300
+expect_count new '^sheet ' 4000
+expect_settled listed new
+awk 'BEGIN {
+  for (n = 0; n < 1000; n++) print "split S" n "-a into N" n "\nrelease N" n " 0"
+  print "transmittal T-2 2026-01-06"
+  for (person = 0; person < 300; person += 2) print "to Person " person
+  print "recall *"
+}' > left
+"$PROGRAM" update scheme listed new left > again
+expect_count again '^to Person [0-9]*[13579]$' 150
+expect_count again '^to ' 150
+expect_count again '^sheet ' 1000
+expect_count again '^notice ' 1000
