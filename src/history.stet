@@ -225,9 +225,29 @@ fn History.send_notice(edit self, name: Str) {
 }
 
 fn History.recall(edit self, pattern: Pattern) {
+  // It takes just the pattern's sheets, from just the transmittal's recipients.
+  claim if succeeds {
+    @holdings.size == old @holdings.size and every recipient, before in old @holdings {
+      if (old self).is_addressed(recipient) {
+        @holdings[recipient].lost_just(pattern.sheets, before)
+      } else {
+        identical(@holdings[recipient], before)
+      }
+    }
+  }
+
   recipients = @addressees()
   if edit @open is some(open) { open.has_recall = true }
-  for recipient in recipients {
+  for at, recipient in recipients {
+    invariant every other, before in old @holdings {
+      if recipients[..at].has(other) {
+        @holdings[other].lost_just(pattern.sheets, before)
+      } else {
+        identical(@holdings[other], before)
+      }
+    }
+
+    prove not recipients[..at].has(recipient)
     @holdings[recipient].receive_recall(pattern.sheets)
     if edit @lists.get(recipient) is some(list) { list.set(pattern, none) }
   }
@@ -260,6 +280,11 @@ fn History.read_pattern(edit self, word: Str) -> Pattern {
 
 // Who the open transmittal's contents go to.
 fn History.addressees(self) -> List<Size> {
+  claim if succeeds {
+    result.all_distinct(recipient => recipient)
+      and every recipient: Size { result.has(recipient) == @is_addressed(recipient) }
+  }
+
   open = @open else fail outside_transmittal()
   if open.recipients.is_empty() {
     fail Mistake { message: "transmittal {open.number} has no recipients" }
@@ -285,6 +310,7 @@ fn History.release(edit self, name: Str, label: Str) -> (SheetId, Revision) {
   claim if succeeds {
     @sheets.find(name) is some(number)
       and @scheme.revision(label) is some(named)
+      and result == (SheetId(number), named)
       and @register.latest.get(SheetId(number)) is some(latest)
       and not named.is_later_than(latest)
   }

@@ -11,7 +11,7 @@ pub data Holding {
 }
 
 // A recall took this sheet from them, after this many drawings had been sent to them.
-pub data Recall { sheet: SheetId, sent_before: Int }
+pub spec data Recall { sheet: SheetId, sent_before: Int }
 
 pub type Holdings {
   pub readonly sheets: Map<SheetId, Holding> = Map(),
@@ -90,6 +90,14 @@ pub spec fn Holdings.are_released(self, register: Register) -> Bool {
 pub spec fn Holdings.gave_up(self, sheet: SheetId, before: Holdings) -> Bool {
   not @sheets.has(sheet) and every other: SheetId {
     other == sheet or @of(other).drawing == before.of(other).drawing
+  }
+}
+
+// Whether nothing is left of these sheets, and every other is held, owed and favored as before.
+pub spec fn Holdings.lost_just(self, recalled: [SheetId], before: Holdings) -> Bool {
+  every sheet: SheetId {
+    @sheets.get(sheet) == (if recalled.has(sheet) { none } else { before.sheets.get(sheet) })
+      and @once_favored.has(sheet) == (before.once_favored.has(sheet) and not recalled.has(sheet))
   }
 }
 
@@ -184,10 +192,31 @@ pub fn Holdings.receive_notice(edit self, sheet: SheetId, replacements: Set<Shee
 
 // They no longer hold these sheets or are owed them, and no notice counts as in their favor.
 pub fn Holdings.receive_recall(edit self, recalled: [SheetId]) {
-  for sheet in recalled {
-    @once_favored.swap_remove(sheet)
-    if @sheets.swap_remove(sheet) is not none {
-      @recalls = proof_only(@recalls + [Recall { sheet, sent_before: @ever_sent.size }])
+  claim @lost_just(recalled, old self)
+  claim @ever_sent == old @ever_sent
+  claim every register: Register {
+    if (old self).forget_nothing(register) { @forget_nothing(register) }
+  }
+
+  for at, sheet in recalled {
+    invariant @lost_just(recalled[..at], old self) and @ever_sent == old @ever_sent
+    invariant every register: Register {
+      if (old self).forget_nothing(register) { @forget_nothing(register) }
     }
+
+    @forget(sheet)
+  }
+}
+
+fn Holdings.forget(edit self, sheet: SheetId) {
+  claim @lost_just([sheet], old self)
+  claim @ever_sent == old @ever_sent
+  claim every register: Register {
+    if (old self).forget_nothing(register) { @forget_nothing(register) }
+  }
+
+  @once_favored.swap_remove(sheet)
+  if @sheets.swap_remove(sheet) is not none {
+    @recalls = proof_only(@recalls + [Recall { sheet, sent_before: @ever_sent.size }])
   }
 }

@@ -42,7 +42,8 @@ pub spec fn Finding.is_right(self, history: History, selection: Selection) -> Bo
     and selection.has(history, @recipient, @sheet)
     and holdings.sheets.get(@sheet) == @holding
     and (@standing is :current) == is_current(history.register, holdings, @sheet)
-    and (@standing is :waiting(_, _)) == must_wait(history.register, holdings, @sheet)
+    and (@standing is :waiting(_, _))
+      == (holdings.sheets.has(@sheet) and must_wait(history.register, holdings, @sheet))
 }
 
 // Lists the holdings and the missing sheets that are selected, in the order that their names first

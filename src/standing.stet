@@ -147,6 +147,13 @@ pub fn missing_sheets(register: Register, holdings: Holdings, listed: Listed) ->
 
   var missing = Set<SheetId>()
   for sheet, stage in listed {
+    invariant every next: SheetId {
+      missing.has(next)
+        == (not _rest.has(next)
+          and is_due_by_list(register, listed, next)
+          and not holdings.sheets.has(next))
+    }
+
     if holdings.sheets.has(sheet) or register.is_retired(sheet) { continue }
     latest = register.latest.get(sheet) else continue
     if stage == :draft or latest.stage == :construction { missing.add(sheet) }
@@ -155,12 +162,24 @@ pub fn missing_sheets(register: Register, holdings: Holdings, listed: Listed) ->
   if missing.is_empty() { return missing }
 
   // A successor of something of theirs is left to the split's rules.
+  var successors = Set<SheetId>()
   for sheet, _ in holdings.sheets {
-    if not register.is_retired(sheet) { continue }
-    for next in register.replacements(sheet) { missing.swap_remove(next) }
+    invariant every next: SheetId {
+      successors.has(next) == any done, _ in holdings.sheets {
+        not _rest.has(done) and register.retired.has(done) and register.is_replacement(done, next)
+      }
+    }
+
+    if register.is_retired(sheet) { successors.add_all(register.replacements(sheet)) }
   }
 
-  missing
+  prove every sheet: SheetId, next: SheetId {
+    if not register.retired.has(sheet) and register.is_replacement(sheet, next) { next == sheet }
+  } by {
+    register.replaces_itself(sheet)
+  }
+
+  missing.difference(successors)
 }
 
 pub spec fn all_current(register: Register, holdings: Holdings) -> Bool {
