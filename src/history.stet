@@ -1,6 +1,6 @@
 // Replays the drafting room's records a line at a time. README.md describes their format.
 import time
-import ./distribution { DistributionList, Lists }
+import ./distribution { DistributionList, Lists, listed_for }
 import ./holdings { Holdings }
 import ./lines { Mistake }
 import ./names { Names }
@@ -236,6 +236,18 @@ fn History.recall(edit self, pattern: Pattern) {
     }
   }
 
+  // It takes them off those recipients' lists too.
+  claim if succeeds {
+    every recipient: Size, sheet: SheetId {
+      listed_for(@lists, recipient).get(sheet)
+        == if (old self).is_addressed(recipient) and pattern.sheets.has(sheet) {
+          none
+        } else {
+          listed_for(old @lists, recipient).get(sheet)
+        }
+    }
+  }
+
   recipients = @addressees()
   if edit @open is some(open) { open.has_recall = true }
   for at, recipient in recipients {
@@ -245,6 +257,15 @@ fn History.recall(edit self, pattern: Pattern) {
       } else {
         identical(@holdings[other], before)
       }
+    }
+
+    invariant every other: Size, sheet: SheetId {
+      listed_for(@lists, other).get(sheet)
+        == if recipients[..at].has(other) and pattern.sheets.has(sheet) {
+          none
+        } else {
+          listed_for(old @lists, other).get(sheet)
+        }
     }
 
     prove not recipients[..at].has(recipient)

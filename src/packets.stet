@@ -108,6 +108,18 @@ pub fn packet_for(register: Register, holdings: Holdings, listed: Listed = Map()
     }
   }
 
+  // Whatever their list says, they're sent a draft successor of a construction drawing only in
+  // place of another draft.
+  claim every sheet: SheetId, next: SheetId {
+    if holdings.of(sheet).needs_construction()
+        and register.is_replacement(sheet, next)
+        and result.sheets.has(next) {
+      is_for_construction(register, next) or any other, holding in holdings.sheets {
+        register.is_replacement(other, next) and not holding.needs_construction()
+      }
+    }
+  }
+
   var sheets = missing_sheets(register, holdings, listed), notices = Set<SheetId>()
   for sheet, _ in holdings.sheets {
     invariant every next: SheetId {
