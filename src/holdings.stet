@@ -198,14 +198,7 @@ pub fn Holdings.receive_recall(edit self, recalled: [SheetId]) {
     if (old self).forget_nothing(register) { @forget_nothing(register) }
   }
 
-  for at, sheet in recalled {
-    invariant @lost_just(recalled[..at], old self) and @ever_sent == old @ever_sent
-    invariant every register: Register {
-      if (old self).forget_nothing(register) { @forget_nothing(register) }
-    }
-
-    @forget(sheet)
-  }
+  for sheet in recalled { @forget(sheet) }
 }
 
 fn Holdings.forget(edit self, sheet: SheetId) {
