@@ -70,7 +70,7 @@ expect_count again . 0
 expect_count err ' 2  *waiting for ' 100000
 
 # 300 people are listed for 4,000 sheets: a third by one pattern, a third by name, and a third by a
-# beginning for each sheet before it appears. Then 1,000 sheets are split, and half the people leave.
+# beginning for each sheet before it appears. Then 1,000 sheets are split, and 150 people leave.
 awk 'BEGIN {
   for (person = 0; person < 300; person++) {
     if (person == 200) for (n = 0; n < 4000; n++) print "release S" n "-a 1"
