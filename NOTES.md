@@ -1,29 +1,37 @@
 # Notes
 
 ## Open questions about the spec
-- **May a list send a draft successor of a construction drawing that was recalled?** I take it that
-  it may, since they no longer hold the drawing. Say that Ann is listed for S1 and holds it at 1, S1
-  is split into draft S2, and just S1 is recalled. The split listed her for S2, so she's sent the
-  draft. To prevent that, recall S2 too, or list her `for construction`.
+- **What should `--only` do with a split whose sheet is chosen, but not all of its successors?** The
+  ticket has the notice go out, but rules 2 and 3 outrank it. Say that Ann holds S1 at 1 and a draft
+  of A1, S1 is split into A1, and A1 is now at 0. With `--only S1`, the notice alone would take her
+  construction drawing and leave her the draft, or nothing if she had no A1. So I keep a notice back
+  while its recipient lacks the latest revision of a successor that isn't chosen. Chosen successors
+  still go out. Those notices are listed on standard error, and don't affect the exit code, which
+  the ticket gives to the waiting rows alone.
 
 ## Rules that must always hold
 1. Revisions are ordered by the declared scheme, so ten follows nine.
 2. A construction drawing is never replaced by a draft.
 3. Anyone holding a sheet that was split is sent all of its successors, once each, when they're
-   ready. That includes whoever was sent its last revision meanwhile.
-4. Nobody is left with an outdated or withdrawn drawing, unless I'm told that they have to wait.
+   ready. That includes whoever was sent its last revision meanwhile. Its notice never goes out
+   ahead of one of them, even with `--only`.
+4. Nobody is left with an outdated or withdrawn drawing, unless I'm told that they have to wait, or
+   `--only` didn't choose it.
 5. Nobody is sent a drawing that they already have, that's outdated, or that neither replaces
    something of theirs nor is due by their list. A split sheet is sent only at its last revision, to
    a holder who has to wait.
 6. Each recipient gets at most one packet, and equal packets share one transmittal.
-7. Once I add the new transmittals to the history, there's nothing more to send.
-8. Nobody then holds an earlier revision of a sheet than its last, unless the last is a draft that
-   would take the place of a construction drawing.
-9. Everyone then holds the latest revision of every sheet that's due by their list, unless it
-   replaces something that's waiting.
+7. Once I add the new transmittals to the history, the same command has nothing more to send.
+8. After a plain `update`, nobody then holds an earlier revision of a sheet than its last, unless
+   the last is a draft that would take the place of a construction drawing.
+9. After a plain `update`, everyone then holds the latest revision of every sheet that's due by
+   their list, unless it replaces something that's waiting.
 10. After `recall *`, its recipients have no rows and get no packets, until a later line sends or
     lists something for them.
 11. A list never replaces a construction drawing with a draft.
+12. `--only` never sends anyone something that a plain `update` wouldn't send them.
+13. Once its transmittals are logged, a plain `update` sends the rest, and everyone ends up holding
+    just what one plain `update` would have given them.
 
 ## Other rules
 - A packet is what one recipient is handed, so the fewest packets are one for each recipient who
@@ -58,6 +66,13 @@
   even one that was recalled. Recalling the split sheet itself ends that.
 - Recalling a split sheet doesn't recall its successors. They stay owed if its notice has gone out,
   and listed if the split listed them.
+- A list may send a draft successor of a construction drawing that was recalled, since they no
+  longer hold the drawing. To prevent that, recall the successor too, or list them
+  `for construction`.
 - A pattern ignores case and invisible characters, even after its `*`. Accents count, so `E*`
   doesn't match É1.
 - A `distribute` or a `recall` is a record, so a history that names no sheet yet needn't be empty.
+- Each `--only` takes one pattern. Spaces around it are ignored, and one with a space inside it is
+  refused.
+- With `--only`, a chosen successor goes out even if the split sheet isn't chosen. Its holder keeps
+  the split sheet until a later run sends the notice. A split that's waiting still waits, whole.
