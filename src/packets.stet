@@ -1,6 +1,7 @@
 // Works out what to send to whom.
 part proofs/packets
 
+import ./choice { Chosen }
 import ./distribution { Listed, Lists, listed_for }
 import ./holdings { Holding, Holdings }
 import ./register { Register, SheetId }
@@ -151,18 +152,54 @@ pub fn packet_for(register: Register, holdings: Holdings, listed: Listed = Map()
   Packet { sheets: sheets.keys().sorted(), notices: notices.keys().sorted() }
 }
 
-// Returns one transmittal for each different packet that someone needs.
-pub fn plan(register: Register, everyone: [Holdings], lists: Lists) -> List<Transmittal> {
+// Whether they lack the latest revision of a successor that isn't chosen, so that the sheet's
+// notice would leave them without it.
+pub fn lacks_unchosen(
+  register: Register,
+  holdings: Holdings,
+  chosen: Chosen,
+  sheet: SheetId,
+) -> Bool {
+  register.replacements(sheet).any(next => {
+    not chosen.has(next) and holdings.lacks(next, register.latest[next])
+  })
+}
+
+// The part of their packet that goes out in this run.
+pub fn chosen_packet(
+  register: Register,
+  holdings: Holdings,
+  listed: Listed,
+  chosen: Chosen,
+) -> Packet {
+  whole = packet_for(register, holdings, listed)
+  if chosen is :all { return whole }
+  Packet {
+    sheets: whole.sheets.filter(sheet => chosen.has(sheet)),
+    notices: whole.notices.filter(sheet => {
+      chosen.has(sheet) and not lacks_unchosen(register, holdings, chosen, sheet)
+    }),
+  }
+}
+
+// Returns one transmittal for each different packet that someone needs, of the chosen sheets.
+pub fn plan(
+  register: Register,
+  everyone: [Holdings],
+  lists: Lists,
+  chosen: Chosen = :all,
+) -> List<Transmittal> {
   // Everyone who needs a packet is on a transmittal, and gets that packet and no other.
   claim every recipient, holdings in everyone {
-    packet_for(register, holdings, listed_for(lists, recipient)).is_empty()
+    chosen_packet(register, holdings, listed_for(lists, recipient), chosen).is_empty()
       or result.any(sent => sent.recipients.has(recipient))
   }
 
   claim every sent in result {
     every recipient in sent.recipients {
       recipient < everyone.size
-        and sent.packet == packet_for(register, everyone[recipient], listed_for(lists, recipient))
+        and sent.packet
+          == chosen_packet(register, everyone[recipient], listed_for(lists, recipient), chosen)
     }
   }
 
@@ -175,7 +212,7 @@ pub fn plan(register: Register, everyone: [Holdings], lists: Lists) -> List<Tran
   claim every sent in result { sent.recipients.all_distinct(recipient => recipient) }
 
   packets = List.filled_by(everyone.size, recipient => {
-    packet_for(register, everyone[recipient], listed_for(lists, recipient))
+    chosen_packet(register, everyone[recipient], listed_for(lists, recipient), chosen)
   })
 
   var groups = Map<Packet, List<Size>>()

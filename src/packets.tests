@@ -124,3 +124,35 @@ test "a list sends no successor of a sheet that's held or owed, while the split 
   builder.receive_recall([2])
   expect packet_for(register, builder, listed) == Packet { sheets: [3, 4], notices: [] }
 }
+
+fn part_for(register: Register, holdings: Holdings, sheets: [SheetId]) -> Packet {
+  chosen_packet(register, holdings, Map(), :only(Set.of(sheets)))
+}
+
+test "those whose chosen sheets are the same share a transmittal, and those with none get none" {
+  register = register_of([(1, draft(3)), (2, draft(3))])
+  everyone = [
+    holding([(2, draft(1))]),
+    holding([(1, draft(1)), (2, draft(1))]),
+    holding([(1, draft(2))]),
+  ]
+  expect plan(register, everyone, Map(), :only(Set.of([1])))
+    == [Transmittal { recipients: [1, 2], packet: Packet { sheets: [1], notices: [] } }]
+}
+
+test "a chosen notice is kept back until each successor is chosen or held" {
+  register = register_of([(3, construction(0)), (4, construction(0))], [(1, [2, 3]), (2, [4])])
+  var builder = holding([(1, construction(1))])
+  expect part_for(register, builder, [1, 2]).is_empty()
+  expect part_for(register, builder, [1, 2, 3]) == Packet { sheets: [3], notices: [] }
+  expect part_for(register, builder, [3, 4]) == Packet { sheets: [3, 4], notices: [] }
+  expect part_for(register, builder, [1, 3, 4]) == Packet { sheets: [3, 4], notices: [1] }
+
+  builder.receive(4, construction(0))
+  expect part_for(register, builder, [1, 3]) == Packet { sheets: [3], notices: [1] }
+}
+
+test "a chosen notice doesn't leave a draft in place of a construction drawing" {
+  register = register_of([(2, construction(0))], [(1, [2])])
+  expect part_for(register, holding([(1, construction(1)), (2, draft(1))]), [1]).is_empty()
+}
