@@ -1,4 +1,8 @@
 // Which sheets go out in this run.
+import unicode
+import ./lines { Mistake }
+import ./names { Names }
+import ./patterns
 import ./register { SheetId }
 
 pub type Chosen = all | only(Set<SheetId>)
@@ -8,4 +12,41 @@ pub fn Chosen.has(self, sheet: SheetId) -> Bool {
     :all => true
     :only(sheets) => sheets.has(sheet)
   }
+}
+
+// The sheets that any of these patterns matches, or all of them if there are no patterns.
+pub fn by_patterns(arguments: [Text], sheets: Names) -> Chosen {
+  if arguments.is_empty() { return :all }
+  var chosen = Set<SheetId>()
+  for argument in arguments { chosen.extend(matching(argument, sheets)) }
+  :only(chosen)
+}
+
+// A pattern has to match something, or a typing slip would look like nothing to send.
+fn matching(argument: Str, sheets: Names) -> List<SheetId> {
+  word = match unicode.words(argument) {
+    [] => fail Mistake { message: "\"{argument}\" is empty" }
+    [word] => word
+    else => fail Mistake {
+      message: "\"{argument}\" has a space, but each --only takes one pattern",
+    }
+  }
+
+  if word.has_controls() {
+    fail Mistake { message: "\"{word}\" has a control character" }
+  }
+
+  numbers: List<Size> = if patterns.beginning_of(word) is some(beginning) {
+    sheets.beginning_with(beginning)
+  } else if sheets.find(word) is some(number) {
+    [number]
+  } else {
+    []
+  }
+
+  if numbers.is_empty() {
+    fail Mistake { message: "\"{word}\" matches no sheet in the history" }
+  }
+
+  numbers.map(number => SheetId(number))
 }

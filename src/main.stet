@@ -4,6 +4,7 @@ import io
 import system
 import time
 import zone
+import ./choice { Chosen }
 import ./distribution { listed_for }
 import ./history { History }
 import ./lines { Mistake }
@@ -28,11 +29,12 @@ data Check {
 
 data Update {
   date: time.Date?,  // date them YYYY-MM-DD instead of today
+  only: List<Text>,  // send just the sheets that match, such as 'A-*'
 }
 
 Command is cli.Cli
 Check is cli.Cli
-Update is cli.Cli
+Update is cli.Cli { only as "--only PATTERN" }
 
 table Outcome | exit_code: u8 {
   up_to_date  | 0
@@ -145,19 +147,22 @@ fn today() -> time.Date {
 }
 
 // Only the transmittals go to standard output, so that it can be added to the history.
-fn update(history: History, options: Update) -> Outcome {
+fn update(history: History, chosen: Chosen, date: time.Date?) -> Outcome {
   spec someone_waits = any holdings in history.holdings {
-    any sheet, _ in holdings.sheets { must_wait(history.register, holdings, sheet) }
+    any sheet, _ in holdings.sheets {
+      chosen.has(sheet) and must_wait(history.register, holdings, sheet)
+    }
   }
 
   claim if succeeds {
     result == if someone_waits { :outstanding } else { :up_to_date }
   }
 
-  planned = packets.plan(history.register, history.holdings, history.lists)
-  print(writing.transmittals(history, planned, options.date else today()))
+  planned = packets.plan(history.register, history.holdings, history.lists, chosen)
+  print(writing.transmittals(history, planned, date else today()))
 
-  waiting = report.findings(history, :waiting)
+  var waiting = report.findings(history, :waiting)
+  waiting.retain(finding => chosen.has(finding.sheet))
   if waiting.is_empty() { return :up_to_date }
   io.print_error("These can't be replaced yet:\n{report.table_of(history, waiting).trim_end()}")
   :outstanding
@@ -166,7 +171,14 @@ fn update(history: History, options: Update) -> Outcome {
 fn run(command: Command) -> Outcome {
   match command {
     :check(scheme, history, options) => check(read_history(scheme, history), options)
-    :update(scheme, history, options) => update(read_history(scheme, history), options)
+    :update(scheme, files, options) => {
+      history = read_history(scheme, files)
+      chosen = choice.by_patterns(options.only, history.sheets) catch e {
+        fail bad_input("--only: {e.message}")
+      }
+
+      update(history, chosen, options.date)
+    }
   }
 }
 
