@@ -10,7 +10,7 @@ import ./history { History }
 import ./lines { Mistake }
 import ./packets
 import ./register { SheetId }
-import ./report
+import ./report { Finding }
 import ./revisions { Revision }
 import ./scheme { Scheme }
 import ./standing { all_current, has_every_replacement, is_current, is_missing, must_wait }
@@ -146,6 +146,10 @@ fn today() -> time.Date {
   local.to_local(Clock.now()).date
 }
 
+fn warn(heading: Str, history: History, found: [Finding]) {
+  io.print_error("{heading}\n{report.table_of(history, found).trim_end()}")
+}
+
 // Only the transmittals go to standard output, so that it can be added to the history.
 fn update(history: History, chosen: Chosen, date: time.Date?) -> Outcome {
   spec someone_waits = any holdings in history.holdings {
@@ -161,10 +165,15 @@ fn update(history: History, chosen: Chosen, date: time.Date?) -> Outcome {
   planned = packets.plan(history.register, history.holdings, history.lists, chosen)
   print(writing.transmittals(history, planned, date else today()))
 
+  kept_back = report.kept_back(history, chosen)
+  if not kept_back.is_empty() {
+    warn("These notices are kept back, since a successor wasn't chosen:", history, kept_back)
+  }
+
   var waiting = report.findings(history, :waiting)
   waiting.retain(finding => chosen.has(finding.sheet))
   if waiting.is_empty() { return :up_to_date }
-  io.print_error("These can't be replaced yet:\n{report.table_of(history, waiting).trim_end()}")
+  warn("These can't be replaced yet:", history, waiting)
   :outstanding
 }
 

@@ -606,6 +606,45 @@ test "--only may be repeated and overlap, and choose a withdrawn or a listed she
   })
 }
 
+test "--only keeps back a notice whose successor isn't chosen, and says so" with scenarios {
+  stdout = """
+
+    transmittal T-3 2026-04-01 Replacements and withdrawals
+    to Ann
+    sheet A-2 0
+
+    transmittal T-4 2026-04-01 Replacements and withdrawals
+    to Bo
+    sheet A-2 0
+    notice A-1 replaced by A-2, S-1
+
+    """
+  stderr = """
+    These notices are kept back, since a successor wasn't chosen:
+    RECIPIENT  SHEET  HOLDS  STATUS
+    Ann        A-1    1      replaced by A-2, S-1
+
+    """
+  rest = """
+
+    transmittal T-5 2026-04-01 Replacements and withdrawals
+    to Ann
+    sheet S-1 0
+    notice A-1 replaced by A-2, S-1
+
+    """
+  with_tool(() => {
+    write_history(
+      "transmittal T-1 2026-03-02; to Ann; to Bo; sheet A-1 1; split A-1 into A-2 S-1; "
+        + "release A-2 0; transmittal T-2 2026-03-09; to Bo; sheet S-1 0"
+    )
+    expect update_with("--only 'A-*'") == CommandResult { stdout, stderr }
+    write_file("new", stdout)
+    expect update_with("new --only 'A-*'") == CommandResult { stderr }
+    expect update_with(each("new", "new --only A-1 --only S-1")) == CommandResult { stdout: rest }
+  })
+}
+
 test "a bad pattern after --only is named and refused, even beside a good one" with scenarios {
   (pattern, message) = each(
     ("E-*", "\"E-*\" matches no sheet in the history"),

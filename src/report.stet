@@ -1,8 +1,10 @@
 // The table of who holds what, for people to read.
 import unicode
+import ./choice { Chosen }
 import ./distribution { listed_for }
 import ./history { History }
 import ./holdings { Holding }
+import ./packets { lacks_unchosen }
 import ./register { SheetId }
 import ./standing { Standing, is_current, is_missing, missing_sheets, must_wait, standing_of }
 
@@ -77,6 +79,24 @@ pub fn findings(history: History, selection: Selection) -> List<Finding> {
 
       if is_wanted(selection, standing) {
         found.push(Finding { recipient, sheet, holding, standing })
+      }
+    }
+  }
+
+  found
+}
+
+// Lists the chosen sheets whose notices are ready, but are kept back for a successor that isn't
+// chosen.
+pub fn kept_back(history: History, chosen: Chosen) -> List<Finding> {
+  if chosen is :all { return [] }
+  var found = List<Finding>()
+  for recipient, holdings in history.holdings {
+    for sheet in holdings.sheets.keys().sorted() {
+      if not chosen.has(sheet) { continue }
+      standing = standing_of(history.register, holdings, sheet)
+      if standing is :retired(_) and lacks_unchosen(history.register, holdings, chosen, sheet) {
+        found.push(Finding { recipient, sheet, holding: holdings.sheets.get(sheet), standing })
       }
     }
   }
