@@ -684,6 +684,19 @@ test "both commands print what the model does, and exit as it does" (seed: u64) 
   })
 }
 
+test "--only sends what the model does, and the rest then leaves all as one update would" (
+  seed: u64,
+) with scenarios {
+  has_lists = each(false, true)
+  with_tool(() => {
+    var rng = random.new(seed), firm = Model.new(edit rng, has_lists)
+    for _ in 0..3 {
+      for _ in 0..rng.below(16) { firm.act(edit rng) }
+      firm.expect_staged_updates(edit rng)
+    }
+  })
+}
+
 test "transmittals are dated today in the user's time zone" with scenarios {
   with_tool(() => {
     for (setting, offset) in [("EAST-12", 12h), ("WEST12", -12h)] {

@@ -37,6 +37,7 @@ pub type Model {
   favored: List<(Int, Int)> = [],  // This person gave up a construction drawing for this sheet.
   listings: List<Listing> = [],
   transmittal_count: Int = 0,
+  only: List<Text> = [],  // The patterns that `update` is given.
 }
 
 // With fewer sheets and people, a history more often comes back to the same holding.
@@ -110,7 +111,7 @@ fn Model.due_by_list(self, person: Int, sheet: Int) -> Text? {
 }
 
 // Returns the lines that this person needs, sorted.
-fn Model.needs(self, person: Int) -> List<Text> {
+fn Model.all_needs(self, person: Int) -> List<Text> {
   var needed = List<Text>()
   theirs = @items.filter(item => item.person == person)
   for sheet in sheet_numbers {
@@ -133,6 +134,31 @@ fn Model.needs(self, person: Int) -> List<Text> {
   needed.sorted()
 }
 
+fn Model.is_chosen(self, sheet: Int) -> Bool {
+  @only.is_empty() or @only.any(pattern => matches(pattern, sheet))
+}
+
+// Whether this person needs a notice for a chosen sheet, and also a successor that isn't chosen.
+fn Model.is_kept_back(self, person: Int, sheet: Int) -> Bool {
+  needed = @all_needs(person)
+  @is_chosen(sheet) and needed.has("notice S{sheet}") and @successors(sheet).any(next => {
+    not @is_chosen(next) and needed.any(line => line.starts_with("sheet S{next} "))
+  })
+}
+
+// The sheet that a line or a row names in its second word.
+fn sheet_in(line: Str) -> Int {
+  line.words().list()[1][1..].to_int() else panic("a sheet is S and a number")
+}
+
+// Returns the lines that this person is sent in this run, sorted.
+fn Model.needs(self, person: Int) -> List<Text> {
+  if @only.is_empty() { return @all_needs(person) }
+  @all_needs(person).filter(line => {
+    @is_chosen(sheet_in(line)) and not @is_kept_back(person, sheet_in(line))
+  })
+}
+
 // Hands a sheet, notice or recall line to one person.
 fn Model.deliver(edit self, person: Int, line: Str) {
   words = line.words().list()
@@ -146,7 +172,7 @@ fn Model.deliver(edit self, person: Int, line: Str) {
     return
   }
 
-  sheet = words[1][1..].to_int() else panic("a sheet is S and a number")
+  sheet = sheet_in(line)
   if words[0] == "sheet" {
     revision = labels.find_where(label => label == words[2]) else panic("it's in the scheme")
     @released.push((sheet, revision))
@@ -387,17 +413,60 @@ pub fn Model.expect_commands(self) -> Text {
   expect run_command("check --all scheme history")
     == CommandResult { exit_code, stdout: listing(rows) }
 
+  @expect_update()
+}
+
+// Runs `update` in a scenario, and expects just the model's output and exit code. Returns the new
+// transmittals.
+fn Model.expect_update(self) -> Text {
+  write_file("scheme", scheme_text)
+  write_file("history", @text)
   stdout = @transmittals("2026-01-06")
-  waiting = rows.filter(row => row.contains(" waiting for "))
-  stderr = "These can't be replaced yet:\n{table_of(waiting)}"
-  expect run_command("update scheme history --date 2026-01-06")
-    == if waiting.is_empty() {
-      CommandResult { stdout }
-    } else {
-      CommandResult { exit_code: 1, stdout, stderr }
+  rows = @rows().filter(row => @is_chosen(sheet_in(row)))
+  kept_back = rows.filter(row => {
+    any person in 0..people {
+      row.starts_with("P{person} ") and @is_kept_back(person, sheet_in(row))
     }
+  })
+
+  waiting = rows.filter(row => row.contains(" waiting for "))
+  var stderr = ""
+  if not kept_back.is_empty() {
+    stderr.add("These notices are kept back, since a successor wasn't chosen:\n")
+    stderr.add(table_of(kept_back))
+  }
+
+  if not waiting.is_empty() {
+    stderr.add("These can't be replaced yet:\n{table_of(waiting)}")
+  }
+
+  options = @only.map(pattern => " --only '{pattern}'").join("")
+  expect run_command("update scheme history --date 2026-01-06{options}")
+    == CommandResult { exit_code: if waiting.is_empty() { 0 } else { 1 }, stdout, stderr }
 
   stdout
+}
+
+// Sends the sheets that some patterns choose, and then the rest. Expects the model's output each
+// time, and the same holdings in the end as after one plain `update`.
+pub fn Model.expect_staged_updates(self, edit rng: random.Rng) {
+  known = @named("S").filter(sheet => @is_known(sheet))
+  if known.is_empty() { return }
+  var at_once = copy self, staged = copy self
+  at_once.log(at_once.expect_update())
+  for _ in 0..=rng.below(2) {
+    staged.only = List.filled_by(1 + rng.below(3), _ => {
+      "S{known[rng.below(known.size)]}{if rng.below(3) == 0 { "*" } else { "" }}"
+    })
+
+    staged.log(staged.expect_update())
+    expect staged.expect_update() == ""
+  }
+
+  staged.only = []
+  staged.log(staged.expect_update())
+  expect replayed(staged.text).holdings.map(theirs => (theirs.sheets, theirs.once_favored))
+    == replayed(at_once.text).holdings.map(theirs => (theirs.sheets, theirs.once_favored))
 }
 
 fn replayed(text: Str) -> History {
