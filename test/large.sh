@@ -1,6 +1,6 @@
 #!/bin/sh
 # Runs the built program on a history far larger than a real project's, on a long chain of splits,
-# on many splits that wait, and on long distribution lists.
+# on many splits that wait, and on long distribution lists. Some of them also go out with --only.
 set -eu
 
 printf 'draft A..Z\nconstruction 0..99\n' > scheme
@@ -43,6 +43,19 @@ expect_count new '^sheet [LR][0-9]* 0$' 50000
 expect_count new '^notice ' 50000
 expect_settled history new
 
+# The same goes out in two stages. The splits' notices are kept back until their R sheets go.
+"$PROGRAM" update scheme history --only 'S*' --only 'L*' > first 2> err
+expect_count first '^sheet S[0-9]* 10$' 50000
+expect_count first '^sheet L[0-9]* 0$' 25000
+expect_count first '^sheet R' 0
+expect_count first '^notice .* withdrawn$' 25000
+expect_count first '^notice ' 25000
+expect_count err ' replaced by ' 125000
+"$PROGRAM" update scheme history first > rest
+expect_count rest '^sheet ' 25000
+expect_count rest '^notice ' 25000
+expect_settled history first rest
+
 # One sheet is split 100,000 times over, and each time one part is split again.
 awk 'BEGIN {
   print "transmittal T-1 2026-01-05\nto Ann\nsheet S0 1"
@@ -53,6 +66,10 @@ awk 'BEGIN {
 expect_count new '^sheet ' 100001
 expect_count new '^notice ' 1
 expect_settled chain new
+"$PROGRAM" update scheme chain --only S0 --only 'P*' > new 2> err
+expect_count new '^sheet ' 100000
+expect_count new '^notice ' 0
+expect_count err ' replaced by ' 1
 
 # 100 people each hold 1,000 sheets, which are all revised and then split into drafts.
 awk 'BEGIN {
@@ -88,6 +105,10 @@ expect_count out ' listed, latest is 1$' 1200000
 expect_count new '^to ' 300
 expect_count new '^sheet ' 4000
 expect_settled listed new
+options=$(awk 'BEGIN { for (n = 0; n < 4000; n += 2) print "--only S" n "-a" }')
+"$PROGRAM" update scheme listed $options > half
+expect_count half '^to ' 300
+expect_count half '^sheet ' 2000
 awk 'BEGIN {
   for (n = 0; n < 1000; n++) print "split S" n "-a into N" n "\nrelease N" n " 0"
   print "transmittal T-2 2026-01-06"
