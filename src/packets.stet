@@ -152,6 +152,31 @@ pub fn packet_for(register: Register, holdings: Holdings, listed: Listed = Map()
   Packet { sheets: sheets.keys().sorted(), notices: notices.keys().sorted() }
 }
 
+// Whether each of the sheet's successors is chosen, or is theirs already at its latest revision.
+pub spec fn covers_successors(
+  register: Register,
+  holdings: Holdings,
+  chosen: Chosen,
+  sheet: SheetId,
+) -> Bool {
+  every next: SheetId {
+    if register.is_replacement(sheet, next) {
+      chosen.has(next) or has_latest(register, holdings, next)
+    }
+  }
+}
+
+pub spec fn gets_notice(
+  register: Register,
+  holdings: Holdings,
+  chosen: Chosen,
+  sheet: SheetId,
+) -> Bool {
+  needs_notice(register, holdings, sheet)
+    and chosen.has(sheet)
+    and covers_successors(register, holdings, chosen, sheet)
+}
+
 // Whether they lack the latest revision of a successor that isn't chosen, so that the sheet's
 // notice would leave them without it.
 pub fn lacks_unchosen(
@@ -160,6 +185,8 @@ pub fn lacks_unchosen(
   chosen: Chosen,
   sheet: SheetId,
 ) -> Bool {
+  claim result == not covers_successors(register, holdings, chosen, sheet)
+
   register.replacements(sheet).any(next => {
     not chosen.has(next) and holdings.lacks(next, register.latest[next])
   })
@@ -172,6 +199,33 @@ pub fn chosen_packet(
   listed: Listed,
   chosen: Chosen,
 ) -> Packet {
+  // It has just the chosen part of what they need, once each, less the notices that are kept back.
+  claim every next: SheetId {
+    result.sheets.has(next) == (chosen.has(next) and needs(register, holdings, listed, next))
+  }
+
+  claim every sheet: SheetId {
+    result.notices.has(sheet) == gets_notice(register, holdings, chosen, sheet)
+  }
+
+  claim result.sheets.all_distinct(sheet => sheet) and result.notices.all_distinct(sheet => sheet)
+  claim result.sheets.is_sorted() and result.notices.is_sorted()
+
+  // It has nothing that a plain update wouldn't send them, and by default it has all of that.
+  spec plain = packet_for(register, holdings, listed)
+  claim every sheet in result.sheets { plain.sheets.has(sheet) }
+  claim every sheet in result.notices { plain.notices.has(sheet) }
+  claim if chosen is :all { result == plain }
+
+  // Whatever is chosen, nobody is told to give up a sheet and left without one of its successors,
+  // or with a draft in place of a construction drawing.
+  claim every sheet: SheetId, next: SheetId {
+    if result.notices.has(sheet) and register.is_replacement(sheet, next) {
+      (result.sheets.has(next) or has_latest(register, holdings, next))
+        and (is_for_construction(register, next) or not holdings.of(sheet).needs_construction())
+    }
+  }
+
   whole = packet_for(register, holdings, listed)
   if chosen is :all { return whole }
   Packet {

@@ -1,4 +1,4 @@
-// Proves that one round of packets is enough.
+// Proves that one round of packets is enough, and that sending some sheets first changes nothing.
 part of packets
 
 // What someone holds once their packet is logged. The program doesn't call this: it makes the calls
@@ -36,11 +36,58 @@ pub fn after_logging(register: Register, holdings: Holdings, listed: Listed) -> 
     }
   }
 
+  claim every sheet: SheetId { is_delivered(register, listed, holdings, result, sheet) }
+
   packet = packet_for(register, holdings, listed)
   with_sheets = after_sheets(register, holdings, packet.sheets)
   logged = after_notices(register, with_sheets, packet.notices)
   proof delivery_settles(register, listed, holdings, logged)
   logged
+}
+
+// The same, for just the chosen part of their packet.
+pub fn after_logging_chosen(
+  register: Register,
+  holdings: Holdings,
+  listed: Listed,
+  chosen: Chosen,
+) -> Holdings {
+  // The same choice has nothing more to send.
+  claim if chosen_packet(register, result, listed, chosen) returns left { left.is_empty() }
+
+  // They need just the rest.
+  claim needs_the_rest(register, listed, chosen, holdings, result)
+
+  // Once that's logged too, they hold and are owed just what one whole packet would have left them.
+  claim if after_logging(register, result, listed) returns staged
+      and after_logging(register, holdings, listed) returns at_once {
+    every sheet: SheetId {
+      staged.sheets.has(sheet) == at_once.sheets.has(sheet)
+        and staged.of(sheet).drawing == at_once.of(sheet).drawing
+    }
+  }
+
+  packet = chosen_packet(register, holdings, listed, chosen)
+  with_sheets = after_sheets(register, holdings, packet.sheets)
+  logged = after_notices(register, with_sheets, packet.notices)
+  proof part_leaves_the_rest(register, listed, chosen, holdings, logged)
+  logged
+}
+
+spec fn needs_the_rest(
+  register: Register,
+  listed: Listed,
+  chosen: Chosen,
+  before: Holdings,
+  after: Holdings,
+) -> Bool {
+  every sheet: SheetId {
+    needs(register, after, listed, sheet)
+        == (needs(register, before, listed, sheet) and not chosen.has(sheet))
+      and needs_notice(register, after, sheet)
+        == (needs_notice(register, before, sheet)
+          and not gets_notice(register, before, chosen, sheet))
+  }
 }
 
 fn after_sheets(register: Register, before: Holdings, sheets: [SheetId]) -> Holdings {
@@ -99,6 +146,7 @@ spec fn got_notices(
   notices: [SheetId],
 ) -> Bool {
   (every sheet: SheetId { after.is_favored(sheet) or not before.is_favored(sheet) })
+    and (every sheet, _ in register.retired { after.is_favored(sheet) == before.is_favored(sheet) })
     and every sheet: SheetId {
       if notices.has(sheet) {
         not after.sheets.has(sheet)
@@ -161,5 +209,69 @@ proof fn delivery_settles(register: Register, listed: Listed, before: Holdings, 
       is_current(register, after, sheet)
         and every next: SheetId { register.is_replacement(sheet, next) == (next == sheet) }
     }
+  }
+}
+
+// How the chosen part of the packet changes their holding of one sheet.
+spec fn is_part_delivered(
+  register: Register,
+  listed: Listed,
+  chosen: Chosen,
+  before: Holdings,
+  after: Holdings,
+  sheet: SheetId,
+) -> Bool {
+  if gets_notice(register, before, chosen, sheet) { return not after.sheets.has(sheet) }
+  is_sent = chosen.has(sheet) and needs(register, before, listed, sheet)
+  after.sheets.has(sheet) == (is_sent or before.sheets.has(sheet))
+    and (after.is_favored(sheet) == before.is_favored(sheet) or not register.retired.has(sheet))
+    and after.of(sheet).drawing
+      == (if is_sent { register.latest.get(sheet) } else { before.of(sheet).drawing })
+    and (after.of(sheet).replaces_construction == before.of(sheet).replaces_construction
+      or (is_for_construction(register, sheet) and not register.retired.has(sheet)))
+}
+
+proof fn part_leaves_the_rest(
+  register: Register,
+  listed: Listed,
+  chosen: Chosen,
+  before: Holdings,
+  after: Holdings,
+) {
+  require every sheet: SheetId {
+    is_part_delivered(register, listed, chosen, before, after, sheet)
+  }
+
+  claim needs_the_rest(register, listed, chosen, before, after)
+  claim every sheet: SheetId { not gets_notice(register, after, chosen, sheet) }
+
+  prove every sheet: SheetId, next: SheetId {
+    if not register.retired.has(sheet) { register.is_replacement(sheet, next) == (next == sheet) }
+  } by {
+    register.replaces_itself(sheet)
+  }
+
+  prove every sheet: SheetId, next: SheetId {
+    if register.is_replacement(sheet, next) and not gets_notice(register, before, chosen, sheet) {
+      if holds_up(register, before, sheet, next) {
+        holds_up(register, after, sheet, next)
+      } else {
+        is_due_meanwhile(register, before, sheet) or not holds_up(register, after, sheet, next)
+      }
+    }
+  }
+
+  prove every sheet, _ in after.sheets {
+    must_wait(register, after, sheet) == must_wait(register, before, sheet)
+  }
+
+  prove every sheet: SheetId {
+    is_due_meanwhile(register, after, sheet)
+      == (is_due_meanwhile(register, before, sheet) and not chosen.has(sheet))
+  }
+
+  prove every sheet: SheetId {
+    is_missing(register, after, listed, sheet)
+      == (is_missing(register, before, listed, sheet) and not chosen.has(sheet))
   }
 }
