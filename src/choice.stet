@@ -8,6 +8,9 @@ import ./register { SheetId }
 pub type Chosen = all | only(Set<SheetId>)
 
 pub fn Chosen.has(self, sheet: SheetId) -> Bool {
+  // The claims about a plain update rely on this.
+  claim if self is :all { result }
+
   match self {
     :all => true
     :only(sheets) => sheets.has(sheet)
@@ -16,6 +19,8 @@ pub fn Chosen.has(self, sheet: SheetId) -> Bool {
 
 // The sheets that any of these patterns matches, or all of them if there are no patterns.
 pub fn by_patterns(arguments: [Text], sheets: Names) -> Chosen {
+  claim if arguments.is_empty() { succeeds and result is :all }
+
   if arguments.is_empty() { return :all }
   var chosen = Set<SheetId>()
   for argument in arguments { chosen.extend(matching(argument, sheets)) }

@@ -4,7 +4,7 @@ import ./choice { Chosen }
 import ./distribution { listed_for }
 import ./history { History }
 import ./holdings { Holding }
-import ./packets { lacks_unchosen }
+import ./packets { gets_notice, lacks_unchosen, needs_notice }
 import ./register { SheetId }
 import ./standing { Standing, is_current, is_missing, missing_sheets, must_wait, standing_of }
 
@@ -86,13 +86,46 @@ pub fn findings(history: History, selection: Selection) -> List<Finding> {
   found
 }
 
+pub spec fn is_kept_back(
+  history: History,
+  chosen: Chosen,
+  recipient: Size,
+  sheet: SheetId,
+) -> Bool {
+  history.holdings.get(recipient) is some(holdings)
+    and chosen.has(sheet)
+    and needs_notice(history.register, holdings, sheet)
+    and not gets_notice(history.register, holdings, chosen, sheet)
+}
+
 // Lists the chosen sheets whose notices are ready, but are kept back for a successor that isn't
 // chosen.
 pub fn kept_back(history: History, chosen: Chosen) -> List<Finding> {
+  claim every finding in result {
+    is_kept_back(history, chosen, finding.recipient, finding.sheet)
+  }
+
+  claim every recipient in 0..history.holdings.size {
+    every sheet: SheetId {
+      if is_kept_back(history, chosen, recipient, sheet) { lists(result, recipient, sheet) }
+    }
+  }
+
   if chosen is :all { return [] }
   var found = List<Finding>()
   for recipient, holdings in history.holdings {
-    for sheet in holdings.sheets.keys().sorted() {
+    spec before = found
+    sheets = holdings.sheets.keys().sorted()
+    for at, sheet in sheets {
+      invariant every finding in found {
+        is_kept_back(history, chosen, finding.recipient, finding.sheet)
+      }
+
+      invariant before.is_prefix_of(found)
+      invariant every done in sheets[..at] {
+        if is_kept_back(history, chosen, recipient, done) { lists(found, recipient, done) }
+      }
+
       if not chosen.has(sheet) { continue }
       standing = standing_of(history.register, holdings, sheet)
       if standing is :retired(_) and lacks_unchosen(history.register, holdings, chosen, sheet) {
