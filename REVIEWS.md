@@ -1,0 +1,59 @@
+# Reviews
+
+## 2027-01-09, at d2b7498
+**No bug found.** The gaps below are for the owner to decide.
+
+### What I tried
+- About 38,000 random histories through the built program, against a separate model of the rules.
+  They had splits, merges, notices, recalls, lists and `--only` runs logged along the way.
+  `update`'s output, its exit code and the rows on standard error all agreed. A logged `--only` run
+  left nothing to repeat, and a plain `update` then ended in the same holdings as one alone.
+- Odd patterns, names, dates, time zones and transmittal numbers.
+- Files with CR LF, a byte-order mark or UTF-16, and ones that were cut short, named twice, linked,
+  replaced while being read or fed from the program's own output. Also a full disk.
+- 500 recipients listed for 20,000 sheets, 100,000 different packets, 5,000 `recall *` lines over
+  20,000 sheets, and long chains of splits and merges. Each took under two seconds.
+
+### Gaps for the owner to decide
+I saw each of these with example/scheme.txt. The likeliest to hurt come first. A `;` stands for a
+line break.
+
+1. **`--only` can exit with 0 while a chosen sheet hasn't gone out.**
+   - Ann holds A1 at 1. After `split A1 into A2 S2; release A2 0; release S2 0`, `--only 'A*'` sends
+     A2 and keeps A1's notice back, so she has both. Only standard error says so. This is the open
+     question in NOTES.md. Should it exit with 1?
+   - Ann holds S1 at 1. After `split S1 into A1 S2; release A1 0; distribute A* to Ann`,
+     `--only 'A*'` prints nothing at all, though she's listed for A1 and lacks it. The row that
+     explains it is S1's, which the ticket leaves out. Should a row show if it holds up a chosen
+     sheet?
+2. **A mistyped sheet hides an outdated drawing.** Ann holds A-101 at 9. After `release A‑101 10`,
+   with a non-breaking hyphen as pasted from a document, `check` says "Everyone is up to date." So
+   it does after `release A-* 2` or `release A-1,A-2 2`, when she holds those sheets at 1. Each
+   makes a new sheet. Should a name with a `*` or a comma be refused, and a new one that's never
+   sent be pointed out?
+3. **A mistyped recipient is a new one, with no warning.** With Acme Ltd listed for `*`, a
+   `recall *` to `Acme Ltd.` does nothing, and Acme Ltd is still sent drawings.
+   `distribute A-* to Ann for construction` sends drafts to "Ann for construction", and Ann gets
+   nothing. Should that name be refused, and a recall that takes nothing be pointed out?
+4. **History files in the wrong order give a wrong answer, though their dates show it.** h2.txt
+   sends Ann S1 at 1 in February. h10.txt recalls everything from her in September, and releases S1
+   2. In that order there's nothing to send. With h10.txt first, as a shell's `h*.txt` may give
+   them, `update` sends her S1 2. Should a date that goes back get a warning?
+5. **A logged file that's wiped or cut short isn't noticed.**
+   `update scheme history new > new` empties `new` before it's read. The run then exits with 0, and
+   uses the lost transmittals' numbers again. A last line `release A-101 10` that's cut to
+   `release A-101 1` leaves the holders of 9 "up to date". Should an empty file, or a last line with
+   no line break, get a warning?
+6. **Drafts are handled silently once there's a construction revision or list.** If Ann holds A1 at
+   1, `release A1 C` is ignored and `check` passes, so a revision typed as a letter by mistake is
+   never sent. And someone who's listed `for construction`, but once got draft A, is still sent
+   draft B.
+7. **Numbers that don't end in the serial number go on wrongly.** After `001/2026` and `002/2026`
+   come `002/2027` and `002/2028`. After `T-0043` and `T-0043R1` comes `T-0043R2`.
+8. **Two `--only` runs use the same numbers unless the first is logged.** On the example,
+   `--only A-101` and `--only A-105` both write T-0044. It's refused once both are logged, but by
+   then they may have gone out.
+9. **Case isn't ignored for the Turkish ı.** NOTES.md says that names ignore case, but `Işık İnşaat`
+   and `IŞIK İNŞAAT` are two recipients, so one who got S1 at 1 under the first and 2 under the
+   second is reported as outdated. `I*` also matches İ1. These are Unicode's rules for no particular
+   language, so they may be what's wanted.
