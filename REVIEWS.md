@@ -36,8 +36,8 @@ line break.
    `distribute A-* to Ann for construction` sends drafts to "Ann for construction", and Ann gets
    nothing. Should that name be refused, and a recall that takes nothing be pointed out?
 4. **History files in the wrong order give a wrong answer, though their dates show it.** h2.txt
-   sends Ann S1 at 1 in February. h10.txt recalls everything from her in September, and releases S1
-   2. In that order there's nothing to send. With h10.txt first, as a shell's `h*.txt` may give
+   sends Ann S1 at 1 in February. h10.txt recalls everything from her in September, and releases
+   S1 2. In that order there's nothing to send. With h10.txt first, as a shell's `h*.txt` may give
    them, `update` sends her S1 2. Should a date that goes back get a warning?
 5. **A logged file that's wiped or cut short isn't noticed.**
    `update scheme history new > new` empties `new` before it's read. The run then exits with 0, and
