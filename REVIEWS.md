@@ -57,3 +57,48 @@ line break.
    and `IŞIK İNŞAAT` are two recipients, so one who got S1 at 1 under the first and 2 under the
    second is reported as outdated. `I*` also matches İ1. These are Unicode's rules for no particular
    language, so they may be what's wanted.
+
+## 2027-01-09, a second look, at 05a6db5
+**No bug found.** The code hasn't changed since the review above, so I looked where it didn't, and
+numbered my gaps on from its nine.
+
+### What I tried
+- 3,000 random projects of eight rounds each, with new records between the rounds. In place of a
+  model of the planner, I tracked the drawings in each person's hands. Nobody was sent a drawing
+  twice, or lost one without its successors, or lost a construction drawing for a draft. A project
+  that went out in `--only` stages had the same `check --all` after every round as one that didn't.
+- 10,000 random schemes with padded, prefixed and overlapping ranges, against their lists written
+  out. The order was right, and just those with a repeated revision were refused.
+- 30,000 copies of a history with lines dropped or repeated, and odd words or characters put in.
+  None panicked. Each was refused, or had nothing more to send once its output was added to it.
+- Misused options, swapped files, pipes and folders as input, closed and non-blocking outputs, and
+  two updates appending at once, which the next run refuses.
+- 100,000 recipients on one transmittal, 500,000 transmittals, 3,000 lists over 100,000 sheets, a
+  set renumbered 20 times and a scheme of 800 series. Each took under four seconds. The slowest was
+  2,000 sheets merged into one and split into 2,000, with 20 holders: up to 13 seconds, and 3.5 GB
+  for `check`, whose table names every successor in every row.
+
+### Gaps for the owner to decide
+As above, I saw each with example/scheme.txt, the likeliest to hurt come first, and a `;` stands for
+a line break.
+
+10. **A merge goes out before the sheet that takes it in has been revised.** Ann holds S1 at 1, and
+    S2 has long been at 0. After `split S1 into S2`, `update` takes S1 away and sends S2 0, or just
+    the notice if she has that already. S2 0 was drawn before the merge, so it may have none of S1's
+    content. The run exits with 0. Should such a split wait for a new revision, or get a warning?
+11. **A revision that was recalled as wrong is sent again.** Ann holds S1 at 3, and one transmittal
+    then has `recall S1; sheet S1 2`. `update` sends her S1 3, with no warning, since the scheme
+    decides. The way to go back is to release the old drawing as 4. Should it warn when it resends
+    the very revision that was recalled?
+12. **A space in a sheet's name can hide an outdated drawing.** `sheet A 11 2` is read as sheet A at
+    revision 11, with the title "2". After `release A 11 3`, `check` says "Everyone is up to date."
+    Should a title that's just a revision be refused?
+13. **A listed sheet can vanish in a split, with no row.** After
+    `distribute S1* to Ann; release S1 1; split S1 into A2 A3; release A2 0`, Ann is sent A2 alone,
+    and `check` then passes though she has half of S1. Someone listed `for construction` gets
+    nothing, and has no row, if S1 is split into drafts before it's sent. A holder would be shown as
+    waiting in both cases. The ticket asked for no row until a sheet is due. Should this be an
+    exception?
+14. **`to Bo, Cy` is one recipient.** A later `recall *` to Bo does nothing, and "Bo, Cy" is still
+    sent new revisions. Names may have commas, so this can't be refused. The warning that gap 3
+    suggests, for a recall that takes nothing, would catch it.
