@@ -761,6 +761,29 @@ test "a sheet's name that's pasted with a zero-width space is the same sheet" wi
   })
 }
 
+test "a sheet's name that's pasted with a non-breaking hyphen is the same sheet" with scenarios {
+  stdout = "RECIPIENT  SHEET  HOLDS  STATUS\nAnn        A-101  9      outdated, latest is 10\n"
+  with_tool(() => {
+    write_history("transmittal T-1 2026-02-02; to Ann; sheet A-101 9; release A\u{2011}101 10")
+    expect run_command("check scheme history") == CommandResult { exit_code: 1, stdout }
+  })
+}
+
+test "hyphens match in every kind of name and pattern, and are printed as first spelled"
+    with scenarios {
+  stdout = "\ntransmittal T-8 2026-04-01 Replacements and withdrawals\n"
+    + "to Smith-Jones\nsheet A-101 10\nsheet A\u{2212}102 1\n"
+  with_tool(() => {
+    write_history(
+      "transmittal T-7 2026-02-02; to Smith-Jones; sheet A-101 9; sheet S-1 0; "
+        + "transmittal T\u{2011}5 2026-02-03; to Smith\u{2013}Jones; sheet A\u{2212}102 0; "
+        + "transmittal T-6 2026-02-04; to Smith\u{2014}Jones; recall S\u{2010}*; "
+        + "release A\u{2011}101 10; release A-102 1; release S-1 1"
+    )
+    expect update_with("--only 'A\u{2012}*' --only S\u{2015}1") == CommandResult { stdout }
+  })
+}
+
 fn remark_in(word: Str) -> Text {
   "\"{word}\" begins with #, but a comment needs a line of its own"
 }
