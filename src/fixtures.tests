@@ -38,6 +38,17 @@ pub fn history_of(text: Str) -> History {
   history
 }
 
+pub const hyphens: List<Text> = [
+  "-",
+  "\u{2010}",
+  "\u{2011}",
+  "\u{2012}",
+  "\u{2013}",
+  "\u{2014}",
+  "\u{2015}",
+  "\u{2212}",
+]
+
 pub fn characters_where(is_wanted: fn(Char) -> Bool) -> List<Char> {
   var found = List<Char>()
   for code in 0..=0x10ffff {

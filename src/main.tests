@@ -4,8 +4,9 @@ import tasks
 import time
 import unicode
 import server/scenarios { CommandResult, run_command, start_command, write_file }
-import ./fixtures { characters_where, history_of }
+import ./fixtures { characters_where, history_of, hyphens }
 import ./model { Model }
+import ./names
 
 const example_scheme: [u8] = embed "../example/scheme.txt"
 const example_history: [u8] = embed "../example/history.txt"
@@ -782,6 +783,53 @@ test "hyphens match in every kind of name and pattern, and are printed as first 
     )
     expect update_with("--only 'A\u{2012}*' --only S\u{2015}1") == CommandResult { stdout }
   })
+}
+
+// Puts a hyphen in each of the model's names and patterns, drawing each one from these.
+fn hyphenated(text: Str, choices: [Text], edit rng: random.Rng) -> Text {
+  var spelled = ""
+  for c in text.replace("T-", "T").chars {
+    spelled.push_char(c)
+    if c is 'P' | 'S' | 'T' { spelled.add(choices[rng.below(choices.size)]) }
+  }
+
+  spelled
+}
+
+fn with_plain_hyphens(take result: CommandResult) -> CommandResult {
+  for hyphen in hyphens {
+    result.stdout = result.stdout.replace(hyphen, "-")
+    result.stderr = result.stderr.replace(hyphen, "-")
+  }
+
+  result
+}
+
+test "swapping hyphens in names and patterns changes only how they're spelled" (seed: u64)
+    with scenarios {
+  with_tool(() => {
+    var rng = random.new(seed), firm = Model.new(edit rng, has_lists: true)
+    for _ in 0..rng.below(30) { firm.act(edit rng) }
+
+    // Sometimes a number is logged twice.
+    records = firm.text + if rng.below(8) == 0 { "transmittal T-1 2026-01-05\n" } else { "" }
+    write_file("scheme", model.scheme_text)
+    for options in ["check --all", "update", "update --only S0 --only 'S1*'"] {
+      write_file("history", hyphenated(records, ["-"], edit rng))
+      expected = run_command("{hyphenated(options, ["-"], edit rng)} scheme history")
+      write_file("history", hyphenated(records, hyphens, edit rng))
+      found = run_command("{hyphenated(options, hyphens, edit rng)} scheme history")
+      expect with_plain_hyphens(found) == expected
+    }
+  })
+}
+
+test "the hyphens count as one, and no other punctuation does" {
+  for c in characters_where(
+    c => c is '!'..='~' | '\u{2000}'..='\u{2300}' | '\u{fe50}'..='\u{ff0f}'
+  ) {
+    expect (names.key_of("A{c}1") == names.key_of("A-1")) == hyphens.has("{c}")
+  }
 }
 
 fn remark_in(word: Str) -> Text {

@@ -11,7 +11,7 @@ import ./report
 import ./writing
 
 // Sorting these as text would give the wrong order in both stages.
-const scheme_text = "draft B A\nconstruction 9..11"
+pub const scheme_text = "draft B A\nconstruction 9..11"
 const labels: List<Text> = ["B", "A", "9", "10", "11"]
 const first_construction = 2
 
@@ -30,7 +30,7 @@ pub type Model {
   sheets_used: Int,
   people_used: Int,
   has_lists: Bool = false,  // Whether it logs distribute and recall lines.
-  text: Text = "",
+  pub readonly text: Text = "",
   released: List<(Int, Int)> = [],
   retirements: List<(Int, List<Int>)> = [],
   items: List<Item> = [],

@@ -1,5 +1,5 @@
 import unicode
-import ./fixtures { characters_where, history_of }
+import ./fixtures { characters_where, history_of, hyphens }
 
 fn two_after(labels: Str) -> Text {
   var used = Names.new()
@@ -13,6 +13,11 @@ test "new transmittals carry on from the highest number in the latest style" {
   expect two_after("t-9 T-5") == "T-10 T-11"
   expect two_after("OLD-900 2026/7 2026/7a") == "2026/8 2026/9"
   expect two_after("first second") == "T-1 T-2"
+}
+
+test "numbers carry on from the highest whatever their hyphens, spelled as the last was" {
+  (first, last) = (each(hyphens), each(hyphens))
+  expect two_after("T{first}9 T{last}5") == "T{last}10 T{last}11"
 }
 
 test "a number that's too long for an Int is never repeated" {
