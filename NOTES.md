@@ -32,6 +32,8 @@
 12. `--only` never sends anyone something that a plain `update` wouldn't send them.
 13. Once its transmittals are logged, a plain `update` sends the rest, and everyone ends up holding
     just what one plain `update` would have given them.
+14. Swapping one hyphen for another in a name or a pattern changes only how it's spelled. The
+    hyphens are the plain one, U+2010 to U+2015 and U+2212.
 
 ## Other rules
 - A packet is what one recipient is handed, so the fewest packets are one for each recipient who

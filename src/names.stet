@@ -1,8 +1,8 @@
 // Numbers the names of sheets, recipients or transmittals, from 0 in the order that they appear.
 import unicode
 
-// People type and paste these names, so neither case nor what can't be seen counts. Each is shown
-// as it was first spelled.
+// People type and paste these names, so case, the kind of hyphen and what can't be seen don't
+// count. Each is shown as it was first spelled.
 pub type Names { numbers: Map<Text, Size> = Map(), pub readonly spellings: List<Text> = [] }
 
 pub fn Names.new() -> Names { Names {} }
@@ -33,7 +33,20 @@ pub fn visible_part(name: Str) -> Text {
   unicode.words(visible).join(" ")
 }
 
-pub fn key_of(name: Str) -> Text { unicode.name_key(visible_part(name)) }
+// Two names are the same just if their keys are.
+pub fn key_of(name: Str) -> Text {
+  visible = visible_part(name)
+  if not visible.chars.any(counts_as_hyphen) { return unicode.name_key(visible) }
+  var plain = ""
+  for c in visible.chars {
+    plain.push_char(if counts_as_hyphen(c) { '-' } else { c })
+  }
+
+  unicode.name_key(plain)
+}
+
+// The hyphens, dashes and minus sign that documents have in place of the plain hyphen.
+fn counts_as_hyphen(c: Char) -> Bool { c is '\u{2010}'..='\u{2015}' | '\u{2212}' }
 
 test "a name keeps its number and its first spelling" {
   var names = Names.new()

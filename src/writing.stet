@@ -1,6 +1,5 @@
 // Writes new transmittals in the history's own format, so that they can be added to it.
 import time
-import unicode
 import ./history { History }
 import ./names { Names }
 import ./numbering { Numbered }
@@ -81,10 +80,10 @@ fn notice_lines(history: History, notices: [SheetId]) -> Text {
 fn next_numbers(used: Names, count: Size) -> List<Text> {
   numbered = used.spellings.filter_map(label => Numbered.read(names.visible_part(label)))
   style = numbered.last() else Numbered { prefix: "T-", number: 0, width: 1 }
-  prefix = unicode.name_key(style.prefix)
+  prefix = names.key_of(style.prefix)
   var number = style.number, labels = List<Text>()
   for other in numbered {
-    if unicode.name_key(other.prefix) == prefix { number = max(number, other.number) }
+    if names.key_of(other.prefix) == prefix { number = max(number, other.number) }
   }
 
   while labels.size < count {
