@@ -859,6 +859,15 @@ test "a comma between a split's successors is refused" with scenarios {
   })
 }
 
+test "a release of a pattern or of a list of sheets is refused" with scenarios {
+  (name, mark) = each(("A-*", "*"), ("A-101,A-102", "comma"))
+  with_tool(() => {
+    write_history("transmittal T-1 2026-02-02; to Ann; sheet A-101 9; release {name} 10")
+    expect run_command("check scheme history")
+      == refusal("history:4: \"{name}\" has a {mark}, but has to be the name of one sheet")
+  })
+}
+
 test "a history that was wiped is refused" with scenarios {
   with_tool(() => {
     write_file("history", "")
