@@ -31,6 +31,18 @@ test "a split records every word that's a name, and refuses any other, wherever 
   }
 }
 
+test "a line makes a new sheet just if its name can't be meant as several sheets" {
+  pieces = ["", "x", "-", ",", "*", "\u{200b}"]
+  name = "{each(pieces)}{each(pieces)}S{each(pieces)}{each(pieces)}"
+  line = each("sheet {name} A", "release {name} A Plan", "split K into L {name}")
+  records = "transmittal T1 2026-01-05; to Ann; sheet K A; {line}"
+  if name.has('*') or name.has(',') {
+    expect history_of(records) fails Mistake { message } and message.contains(name)
+  } else {
+    expect history_of(records).sheets.spellings.last() == name
+  }
+}
+
 test "a pattern is refused just if it isn't fit to be listed, or has a * before its end" {
   pieces = ["", "x", "#", ",", "*", "\u{200b}"]
   word = "{each(pieces)}{each(pieces)}{each(pieces)}{each("7", "*", "*\u{200b}")}"
