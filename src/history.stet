@@ -371,6 +371,7 @@ fn History.retire(edit self, name: Str, successor_names: [Str]) {
 }
 
 fn History.find_or_add_sheet(edit self, name: Str) -> SheetId {
+  lines.check_sheet_name(name)
   known_count = @sheets.spellings.size
   number = @sheets.find_or_add(name)
   sheet = SheetId(number)

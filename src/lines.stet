@@ -37,6 +37,12 @@ pub fn check_listed(word: Str) {
   }
 }
 
+// A pattern or a list would make a new sheet, and leave the ones that were meant as they were.
+pub fn check_sheet_name(name: Str) {
+  mark = if name.has('*') { "*" } else if name.has(',') { "comma" } else { return }
+  fail Mistake { message: "\"{name}\" has a {mark}, but has to be the name of one sheet" }
+}
+
 fn is_line_break(c: Char) -> Bool { c is '\n'..='\r' | '\u{85}' | '\u{2028}' | '\u{2029}' }
 
 expect words_of(" to\tSite\u{a0}office  # 2 ") == ["to", "Site", "office", "#", "2"]

@@ -49,7 +49,8 @@ test "a pattern is refused just if it isn't fit to be listed, or has a * before 
   visible = word.replace("\u{200b}", "")
   listed = each(lists).replace("*", word)
   line = each("recall {listed}", "recall *; distribute {listed} to Ann")
-  records = "release K A; release L A; transmittal T1 2026-01-05; to Ann; sheet {word} A; {line}"
+  name = word.replace("*", "7").replace(",", "")
+  records = "release K A; release L A; transmittal T1 2026-01-05; to Ann; sheet {name} A; {line}"
   if visible.has(',') or visible.starts_with("#") or visible[..visible.size - 1].has('*') {
     expect history_of(records) fails Mistake { message } and message.contains(word)
   } else {

@@ -51,11 +51,12 @@ test "records that look the same get the same transmittals" {
 
 // Expects the records, with this word in their names, to be settled by the text that's written.
 fn expect_read_back(word: Str) {
-  // A successor can't have these marks, though every other name can.
-  successor = "{word.trim_prefix("#").replace(",", "")}2"
+  // A sheet's name can't have a * or a comma, and a successor's can't begin with # either.
+  sheet = word.replace("*", "").replace(",", "")
+  successor = "{sheet.trim_prefix("#")}2"
   records = """
-    transmittal {word} 2026-01-05; to {word}; to Bo {word}; sheet {word} 9; sheet {word}1 1
-    release {word} 10; split {word}1 into {successor}; release {successor} 0
+    transmittal {word} 2026-01-05; to {word}; to Bo {word}; sheet {sheet} 9; sheet {sheet}1 1
+    release {sheet} 10; split {sheet}1 into {successor}; release {successor} 0
     """
   history = history_of(records + update_after(records))
   expect history.transmittals.spellings.size == 2 and history.holdings.size == 2
