@@ -492,6 +492,20 @@ test "a recall of a mistyped sheet is refused" with scenarios {
   })
 }
 
+test "a recall from a mistyped recipient is refused at the line that names them" with scenarios {
+  with_tool(() => {
+    write_history(
+      "distribute * to Acme Ltd; release S1 1; transmittal T-1 2026-02-02; to Acme Ltd.; recall *"
+    )
+    expect run_command("update scheme history --date 2026-12-01")
+      == refusal("history:4: {unknown_in_recall("Acme Ltd.")}")
+  })
+}
+
+fn unknown_in_recall(name: Str) -> Text {
+  "there's a recall for \"{name}\", but nothing before this transmittal has that recipient"
+}
+
 test "a pattern with a * inside it is refused" with scenarios {
   with_tool(() => {
     write_history("release A-101 0; distribute S-* A-*1 to Ann")
