@@ -502,6 +502,32 @@ test "a recall from a mistyped recipient is refused at the line that names them"
   })
 }
 
+test "a recall needs known recipients, unless its transmittal has a sheet line" with scenarios {
+  // Ann is always known, Cy never is, and Bo is if this names him.
+  earlier = each("# to Bo", "distribute X* to BO", "transmittal T2 2026-01-05; to bo; notice S2")
+  recipients = each("Bo", "Ann Bo Bo", "Bo Cy Ann", "Cy Bo").split_text(" ")
+  ending = each("", "distribute * to Cy", "transmittal T4 2026-01-05; to Bo; to Cy; sheet S1 A")
+  with_tool(() => {
+    start = "transmittal T1 2026-01-05; to Ann; sheet S1 A; sheet S2 A; withdraw S2; {earlier}; "
+      + "transmittal T3 2026-01-05; # A comment counts as a line.; "
+    unknown = recipients.find_where(name => name == "Cy" or (name == "Bo" and earlier == "# to Bo"))
+    kinds = ["recall *", "recall X* S1", "notice S2", "sheet S1 A"]
+    for first in kinds {
+      for second in kinds {
+        contents = Set.of([first, second]).keys().join("; ")
+        write_history("{start}to {recipients.join("; to ")}; {contents}; {ending}")
+        found = run_command("check scheme history")
+        if contents.contains("recall") and not contents.contains("sheet") and unknown is some(at) {
+          line_number = start.count("; ") + 1 + at
+          expect found == refusal("history:{line_number}: {unknown_in_recall(recipients[at])}")
+        } else {
+          expect found.exit_code < 2 and found.stderr == ""
+        }
+      }
+    }
+  })
+}
+
 fn unknown_in_recall(name: Str) -> Text {
   "there's a recall for \"{name}\", but nothing before this transmittal has that recipient"
 }
