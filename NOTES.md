@@ -54,6 +54,8 @@
   with that prefix. If there's none, they start at T-1.
 - A logged transmittal is refused if its number is repeated, it lists a sheet twice, or it has no
   recipients or no contents. A recall counts as contents, but not as listing a sheet.
+- A recall that's refused for its new recipients is reported at the first one's `to`. Any earlier
+  `distribute` or transmittal makes a recipient known, even if it left them nothing.
 - A split, a withdrawal or a notice is refused if no earlier line names its sheet. A sheet is split
   or withdrawn only once, and never into a sheet that already has been.
 - An old revision of a split or withdrawn sheet may be logged as sent. Its recipients then hold it,

@@ -33,7 +33,7 @@ pub fn scheme_of(text: Str) -> Scheme {
 // Replays records under the usual scheme. A semicolon ends a line too.
 pub fn history_of(text: Str) -> History {
   var history = History.new(scheme_of(usual_scheme))
-  for line in text.replace(";", "\n").lines() { history.replay(lines.words_of(line)) }
+  for at, line in text.replace(";", "\n").lines() { history.replay(lines.words_of(line), at + 1) }
   history.end_transmittal()
   history
 }

@@ -32,8 +32,13 @@ type OpenTransmittal {
   number: Text,
   recipients: Set<Size> = Set(),
   listed: Set<SheetId> = Set(),
+  has_sheet: Bool = false,
   has_recall: Bool = false,
+  first_newcomer: Newcomer? = none,
 }
+
+// A recipient who first appears in the open transmittal, on this line.
+data Newcomer { name: Text, line_number: Int }
 
 table Keyword | form: Str {
   transmittal | "transmittal NUMBER DATE [TITLE]"
@@ -59,7 +64,7 @@ pub fn History.is_empty(self) -> Bool {
 pub fn History.sheet_name(self, sheet: SheetId) -> Str { @sheets.spellings[Int(sheet)] }
 
 // After a failure the line may be half applied, so the history mustn't be used.
-pub fn History.replay(edit self, words: [Str]) {
+pub fn History.replay(edit self, words: [Str], line_number: Int) {
   // Only a transmittal's contents change what anyone holds. A split or a withdrawal tells nobody.
   claim if succeeds
       and words.size > 0
@@ -84,7 +89,9 @@ pub fn History.replay(edit self, words: [Str]) {
   }
 
   if keyword is not (:to | :sheet | :notice | :recall) { @end_transmittal() }
-  @apply(keyword, words[1..]) catch Refusal(refusal) { fail Mistake { message: @explain(refusal) } }
+  @apply(keyword, words[1..], line_number) catch Refusal(refusal) {
+    fail Mistake { message: @explain(refusal) }
+  }
 }
 
 // Call this at the end of each file too.
@@ -93,12 +100,21 @@ pub fn History.end_transmittal(edit self) {
   if ended.listed.is_empty() and not ended.has_recall {
     fail Mistake { message: "transmittal {ended.number} ends with no sheets or notices" }
   }
+
+  // The name is likely to be mistyped, and whoever was meant would go on being sent drawings.
+  if ended.has_recall and not ended.has_sheet and ended.first_newcomer is some(newcomer) {
+    fail Mistake {
+      message: "there's a recall for \"{newcomer.name}\", "
+        + "but nothing before this transmittal has that recipient",
+      earlier_line: newcomer.line_number,
+    }
+  }
 }
 
-fn History.apply(edit self, keyword: Keyword, rest: [Str]) {
+fn History.apply(edit self, keyword: Keyword, rest: [Str], line_number: Int) {
   match (keyword, rest) {
     (:transmittal, [number, date, ..]) => @begin_transmittal(number, date)
-    (:to, [_, ..]) => @add_recipient(rest.join(" "))
+    (:to, [_, ..]) => @add_recipient(rest.join(" "), line_number)
     (:sheet, [name, label, ..]) => @send_sheet(name, label)
     (:notice, [name, ..]) => @send_notice(name)
     (:recall, [_, ..]) => for word in rest { @recall(@read_pattern(word)) }
@@ -123,7 +139,7 @@ fn History.begin_transmittal(edit self, number: Str, date: Str) {
   @open = OpenTransmittal { number }
 }
 
-fn History.add_recipient(edit self, name: Str) {
+fn History.add_recipient(edit self, name: Str, line_number: Int) {
   // The recipient that the line names joins the others, and nobody else does.
   claim if succeeds {
     @recipients.find(name) is some(named) and every recipient: Size {
@@ -142,8 +158,14 @@ fn History.add_recipient(edit self, name: Str) {
     fail Mistake { message: "recipients have to come before a transmittal's recalls" }
   }
 
+  known_count = @recipients.spellings.size
   recipient = @find_or_add_recipient(name)
-  if edit @open is some(addressed) { addressed.recipients.add(recipient) }
+  if edit @open is some(addressed) {
+    addressed.recipients.add(recipient)
+    if recipient == known_count and addressed.first_newcomer is none {
+      addressed.first_newcomer = Newcomer { name, line_number }
+    }
+  }
 }
 
 fn History.find_or_add_recipient(edit self, name: Str) -> Size {
@@ -174,6 +196,7 @@ fn History.send_sheet(edit self, name: Str, label: Str) {
 
   (sheet, revision) = @release(name, label)
   recipients = @enclose(sheet)
+  if edit @open is some(open) { open.has_sheet = true }
   for at, recipient in recipients {
     invariant every other, before in old @holdings {
       if recipients[..at].has(other) {

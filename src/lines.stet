@@ -3,7 +3,10 @@ import unicode
 import ./names
 
 // Something wrong with the input, in words for the person who has to mend it.
-pub data Mistake { message: Text }
+pub data Mistake {
+  message: Text,
+  earlier_line: Int? = none,  // The line that's at fault, if that only came to light after it.
+}
 
 // Returns no words for a blank line or a comment. A comment takes a whole line, because a name such
 // as "Site office # 2" mustn't lose its end.
@@ -48,5 +51,5 @@ fn is_line_break(c: Char) -> Bool { c is '\n'..='\r' | '\u{85}' | '\u{2028}' | '
 expect words_of(" to\tSite\u{a0}office  # 2 ") == ["to", "Site", "office", "#", "2"]
 expect words_of("  # to Acme").is_empty()
 expect words_of("\u{c}to Acme\r") == ["to", "Acme"]
-expect words_of([0xff]) fails Mistake { message: "the line isn't UTF-8" }
-expect words_of("to \u{1b}[2J") fails Mistake { message: "the line has a control character" }
+expect words_of([0xff]) fails Mistake { message: "the line isn't UTF-8", .. }
+expect words_of("to \u{1b}[2J") fails Mistake { message: "the line has a control character", .. }

@@ -17,7 +17,7 @@ test "a scheme declares every word that's a name, and refuses any other, whereve
   if is_name {
     expect scheme_of(line).revision(word) is not none
   } else {
-    expect scheme_of(line) fails Mistake { message } and message.contains(item)
+    expect scheme_of(line) fails Mistake { message, .. } and message.contains(item)
   }
 }
 
@@ -27,7 +27,7 @@ test "a split records every word that's a name, and refuses any other, wherever 
   if is_name {
     expect history_of(records).sheets.spellings.has(word)
   } else {
-    expect history_of(records) fails Mistake { message } and message.contains(word)
+    expect history_of(records) fails Mistake { message, .. } and message.contains(word)
   }
 }
 
@@ -37,7 +37,7 @@ test "a line makes a new sheet just if its name can't be meant as several sheets
   line = each("sheet {name} A", "release {name} A Plan", "split K into L {name}")
   records = "transmittal T1 2026-01-05; to Ann; sheet K A; {line}"
   if name.has('*') or name.has(',') {
-    expect history_of(records) fails Mistake { message } and message.contains(name)
+    expect history_of(records) fails Mistake { message, .. } and message.contains(name)
   } else {
     expect history_of(records).sheets.spellings.last() == name
   }
@@ -52,7 +52,7 @@ test "a pattern is refused just if it isn't fit to be listed, or has a * before 
   name = word.replace("*", "7").replace(",", "")
   records = "release K A; release L A; transmittal T1 2026-01-05; to Ann; sheet {name} A; {line}"
   if visible.has(',') or visible.starts_with("#") or visible[..visible.size - 1].has('*') {
-    expect history_of(records) fails Mistake { message } and message.contains(word)
+    expect history_of(records) fails Mistake { message, .. } and message.contains(word)
   } else {
     history = history_of(records)
     expect history.holdings[0].sheets.is_empty()

@@ -47,15 +47,22 @@ data Failure { outcome: Outcome, message: Text }
 
 fn bad_input(take message: Text) -> Failure { Failure { outcome: :bad_input, message } }
 
-// Passes on the words of each line, and says where any mistake was.
-fn read_words(file: cli.File, handle: fn([Str]) fails Mistake) {
+// Says where a mistake was, given the line that was being read, or none at the file's end.
+fn mistake_in(file: cli.File, line_number: Int?, mistake: Mistake) -> Failure {
+  at_fault = mistake.earlier_line else line_number
+  place = if at_fault is some(number) { "{file.text()}:{number}" } else { "{file.text()}" }
+  bad_input("{place}: {mistake.message}")
+}
+
+// Passes on the words and the number of each line.
+fn read_words(file: cli.File, handle: fn([Str], Int) fails Mistake) {
   var line_number = 0
   io.reader(file.path()).each_line(line => {
     line_number += 1
-    handle(lines.words_of(line))
+    handle(lines.words_of(line), line_number)
   }) catch e {
     match e {
-      Mistake(mistake) => fail bad_input("{file.text()}:{line_number}: {mistake.message}")
+      Mistake(mistake) => fail mistake_in(file, line_number, mistake)
       io.Error(reason) => fail bad_input("{reason.unquoted()}")
     }
   }
@@ -63,15 +70,15 @@ fn read_words(file: cli.File, handle: fn([Str]) fails Mistake) {
 
 fn read_history(scheme_file: cli.File, history_files: [cli.File]) -> History {
   var scheme = Scheme.new()
-  read_words(scheme_file, words => scheme.declare(words))
+  read_words(scheme_file, (words, _) => scheme.declare(words))
   if scheme.is_empty() {
     fail bad_input("{scheme_file.text()}: the scheme has no revisions")
   }
 
   var history = History.new(scheme)
   for file in history_files {
-    read_words(file, words => history.replay(words))
-    history.end_transmittal() catch e { fail bad_input("{file.text()}: {e.message}") }
+    read_words(file, (words, line_number) => history.replay(words, line_number))
+    history.end_transmittal() catch e { fail mistake_in(file, none, e) }
   }
 
   if history.is_empty() { fail bad_input("the history is empty") }

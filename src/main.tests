@@ -921,7 +921,7 @@ test "the files are refused as empty just if none of them has a record" with sce
   recorded: List<Text> = [
     "# Log\nrelease S1 A",
     "transmittal T1 2026-01-05\nto Ann\nsheet S1 A\n",
-    "transmittal T1 2026-01-05\nto Ann\nrecall *\n",
+    "distribute * to Ann\ntransmittal T1 2026-01-05\nto Ann\nrecall *\n",
     "distribute * to Ann\n",
   ]
   files = List.filled_by(each(1..=3), _ => each(unrecorded))

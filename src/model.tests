@@ -291,7 +291,15 @@ fn Model.transmit(edit self, edit rng: random.Rng) {
   }
 
   if contents.is_empty() { return }
-  @send(Set.of([rng.below(@people_used), rng.below(@people_used)]).keys(), contents)
+  recipients = Set.of([rng.below(@people_used), rng.below(@people_used)]).keys()
+  if @may_send(recipients, contents) { @send(recipients, contents) }
+}
+
+// A transmittal that has a recall and no sheet can only go to people who've been named before.
+fn Model.may_send(self, recipients: [Int], contents: [Text]) -> Bool {
+  not contents.any(line => line.starts_with("recall "))
+    or contents.any(line => line.starts_with("sheet "))
+    or recipients.all(person => @named("P").has(person))
 }
 
 // Adds the new transmittals to the history.
@@ -471,7 +479,7 @@ pub fn Model.expect_staged_updates(self, edit rng: random.Rng) {
 
 fn replayed(text: Str) -> History {
   var history = History.new(scheme_of(scheme_text))
-  for line in text.lines() { history.replay(lines.words_of(line)) }
+  for at, line in text.lines() { history.replay(lines.words_of(line), at + 1) }
   history.end_transmittal()
   history
 }
@@ -578,6 +586,7 @@ test "the model agrees on every order of a list, a recall, notices and a split" 
 test "after recall *, nothing concerns them until a line sends or lists something" (seed: u64) {
   var rng = random.new(seed), model = Model.new(edit rng, has_lists: true)
   for _ in 0..rng.below(20) { model.act(edit rng) }
+  if not model.named("P").has(0) { model.distribute(["*"], false, 0) }
   model.send([0], ["recall *"])
   for _ in 0..20 {
     history = replayed(model.text)

@@ -36,4 +36,4 @@ test "a beginning matches as names do, both earlier sheets and later ones" {
 }
 
 expect beginning_of("A-1") is none
-expect beginning_of("A-*1") fails Mistake { message: "\"A-*1\" has a * that isn't at its end" }
+expect beginning_of("A-*1") fails Mistake { message: "\"A-*1\" has a * that isn't at its end", .. }

@@ -41,21 +41,25 @@ test "a bad range is refused" {
   range = each("H..A", "A..z", "9..1", "A..9", "1..", "..", "P1..C9", "01..9", "1..09", "AA..AZ")
   expect scheme_of("draft {range}") fails Mistake {
     message: "{range} isn't a rising range such as A..H, 0..99 or C01..C99",
+    ..,
   }
 }
 
 test "a scheme that's out of order or incomplete is refused" {
   expect scheme_of("construction 1\ndraft A") fails Mistake {
     message: "drafts have to come before construction revisions",
+    ..,
   }
 
-  expect scheme_of("draft") fails Mistake { message: "expected revisions after draft" }
+  expect scheme_of("draft") fails Mistake { message: "expected revisions after draft", .. }
   expect scheme_of("final 1") fails Mistake {
     message: "expected draft or construction, but found final",
+    ..,
   }
 
   expect scheme_of("draft A..C\nconstruction B") fails Mistake {
     message: "revision B is declared twice",
+    ..,
   }
 }
 
@@ -63,6 +67,7 @@ test "a label is refused the second time, wherever it was first declared" {
   label = each("A", "B", "C", "X1", "P01", "P05", "P09", "0", "9", "Z")
   expect scheme_of("draft A..C X1 P01..P09\nconstruction 0..9 Z {label}") fails Mistake {
     message: "revision {label} is declared twice",
+    ..,
   }
 }
 
