@@ -532,6 +532,16 @@ fn unknown_in_recall(name: Str) -> Text {
   "there's a recall for \"{name}\", but nothing before this transmittal has that recipient"
 }
 
+test "for construction after the recipient is refused" with scenarios {
+  with_tool(() => {
+    write_history("release A-1 A; distribute A-* to Ann for construction")
+    expect run_command("update scheme history --date 2026-12-01") == refusal(
+      "history:2: \"A-* to Ann for construction\" ends with \"for construction\", "
+        + "but those words belong before \"to\""
+    )
+  })
+}
+
 test "a pattern with a * inside it is refused" with scenarios {
   with_tool(() => {
     write_history("release A-101 0; distribute S-* A-*1 to Ann")
