@@ -97,6 +97,20 @@ test "patterns end at the first to or for, and the recipient is the rest of the 
   expect listed_after("release TO A; distribute TO for construction to to") == ["to: TO!"]
 }
 
+test "a recipient is listed under any name, unless it ends with the words for construction" {
+  words = ["", "Centre", "for", "For", "to", "construction", "Construction", "construction\u{200b}"]
+  name = [each(words), each(words), each(words[1..])].filter(word => word != "").join(" ")
+  (condition, mark) = each(("", ""), ("for construction", "!"))
+  records = "release S1 A; distribute S1 {condition} to {name}"
+  if " {name}".replace("\u{200b}", "").ends_with(" for construction") {
+    expect history_of(records) fails Mistake { message, .. }
+      and message.contains(name)
+      and message.ends_with("belong before \"to\"")
+  } else {
+    expect listed_after(records) == ["{name}: S1{mark}"]
+  }
+}
+
 test "the last line that applies decides, whenever the sheet appears" {
   (rules, expected) = each(
     ("distribute S* to Bo; distribute S3* for construction to Bo", "Bo: S3!"),
