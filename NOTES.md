@@ -48,6 +48,7 @@
   recipient's ignores how wide its spaces are. Each is printed as it was first spelled. A revision
   has to be spelled just as in the scheme.
 - A word of a list counts as beginning with `#` even if invisible characters come before it.
+  Nor do they hide a `for construction` at the end of a `distribute`.
 - Recipients and sheets are listed in the order that they first appear in the history.
 - A transmittal's date has to be a real one, but only the order of the lines affects the replay.
 - New transmittals follow the style of the last logged number that ends in a digit, from the highest

@@ -300,6 +300,15 @@ fn History.recall(edit self, pattern: Pattern) {
 fn History.distribute(edit self, rest: [Str]) {
   end = rest.find_where(word => word == "to" or word == "for")
     else fail Keyword.distribute.wrong_form()
+
+  // Those words would become part of the name, and the list would go to nobody real.
+  if " {names.visible_part(rest[end..].join(" "))}".ends_with(" for construction") {
+    fail Mistake {
+      message: "\"{rest.join(" ")}\" ends with \"for construction\", "
+        + "but those words belong before \"to\"",
+    }
+  }
+
   (stage, name) = match rest[end..] {
     ["to", _, ..] if end > 0 => (Stage.draft, rest[end + 1..])
     ["for", "construction", "to", _, ..] if end > 0 => (Stage.construction, rest[end + 3..])

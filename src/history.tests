@@ -202,7 +202,6 @@ test "a distribute line of the wrong form, or for a sheet that isn't in use, is 
     "for construction to Bo",
     "S1 for Bo",
     "S1 for tender to Bo",
-    "S1 for construction",
     "S1 for construction to",
     "S1 for construction Bo",
     "S1 To Bo",
@@ -210,6 +209,10 @@ test "a distribute line of the wrong form, or for a sheet that isn't in use, is 
   expect_refused(
     "distribute {rest}",
     "expected distribute PATTERN... [for construction] to RECIPIENT",
+  )
+  expect_refused(
+    "distribute S1 for construction",
+    "\"S1 for construction\" ends with \"for construction\", but those words belong before \"to\"",
   )
   expect_refused("distribute S* S9 to Bo; release S9 A", "no earlier line has the sheet S9")
   expect_refused(
