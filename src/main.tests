@@ -481,6 +481,68 @@ test "whoever still holds a split sheet is sent even a successor that was recall
   })
 }
 
+const resent_heading = "These were recalled, and are being sent again:"
+
+test "update says when it sends a recalled revision in place of an earlier one" with scenarios {
+  stdout = "\ntransmittal T-3 2026-04-01 Replacements and withdrawals\nto Ann\nto Bo\nsheet S1 3\n"
+  stderr = """
+    {resent_heading}
+    RECIPIENT  SHEET  HOLDS  STATUS
+    Ann        S1     2      outdated, latest is 3
+
+    """
+  with_tool(() => {
+    write_history(
+      "transmittal T-1 2026-02-02; to Ann; sheet S1 3; "
+        + "transmittal T-2 2026-03-02; to Ann; to Bo; recall S1; sheet S1 2"
+    )
+    expect update_with("") == CommandResult { stdout, stderr }
+
+    // The way to go back is to release the old drawing as a new revision.
+    write_file("new", "release S1 4")
+    expect update_with("new") == CommandResult { stdout: stdout.replace("S1 3", "S1 4") }
+  })
+}
+
+test "the table of what's sent again comes last, covers every recall, and has just what's sent"
+    with scenarios {
+  kept_back = """
+    These notices are kept back, since a successor wasn't chosen:
+    RECIPIENT  SHEET  HOLDS  STATUS
+    Ann        S4     1      replaced by A2
+
+    """
+  waiting = """
+    These can't be replaced yet:
+    RECIPIENT  SHEET  HOLDS  STATUS
+    Ann        S1     1      outdated, latest is 3; waiting for S2 (no revision yet)
+
+    """
+  resent = """
+    {resent_heading}
+    RECIPIENT  SHEET  HOLDS  STATUS
+    Ann        S1     1      outdated, latest is 3; waiting for S2 (no revision yet)
+
+    """
+  with_tool(() => {
+    write_history(
+      "transmittal T-1 2026-02-02; to Ann; sheet S1 3; sheet A1 3; "
+        + "transmittal T-2 2026-03-02; to Ann; recall *; sheet S1 2; sheet A1 2; sheet S4 1; "
+        + "transmittal T-3 2026-03-03; to Ann; recall S1; sheet S1 1; "
+        + "split S1 into S2; split S4 into A2; release A2 0"
+    )
+    expect update_with("").stderr
+      == "{waiting}{resent}Ann        A1     2      outdated, latest is 3\n"
+    expect update_with("--only 'S*'") == CommandResult {
+      exit_code: 1,
+      stdout: "\ntransmittal T-4 2026-04-01 Replacements and withdrawals\nto Ann\nsheet S1 3\n",
+      stderr: kept_back + waiting + resent,
+    }
+
+    expect update_with("--only A2").stderr == ""
+  })
+}
+
 test "a recall of a mistyped sheet is refused" with scenarios {
   with_tool(() => {
     write_history(
