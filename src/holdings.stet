@@ -10,8 +10,9 @@ pub data Holding {
   replaces_construction: Bool = false,
 }
 
-// A recall took this sheet from them, after this many drawings had been sent to them.
-pub spec data Recall { sheet: SheetId, sent_before: Int }
+// A recall took this sheet from them, with any drawing of it that they held, after this many
+// drawings had been sent to them.
+pub spec data Recall { sheet: SheetId, drawing: Revision?, sent_before: Int }
 
 pub type Holdings {
   pub readonly sheets: Map<SheetId, Holding> = Map(),
@@ -63,6 +64,11 @@ pub spec fn Holdings.is_recalled_since(self, register: Register, at: Int, next: 
   any recall in @recalls {
     at < recall.sent_before and register.is_replacement(recall.sheet, next)
   }
+}
+
+// Whether any recall took this drawing from them.
+pub spec fn Holdings.was_recalled(self, sheet: SheetId, revision: Revision) -> Bool {
+  any recall in @recalls { recall.sheet == sheet and recall.drawing == revision }
 }
 
 // Whether they have, or are still due, every replacement of every drawing that they were ever sent,
@@ -209,7 +215,7 @@ fn Holdings.forget(edit self, sheet: SheetId) {
   }
 
   @once_favored.swap_remove(sheet)
-  if @sheets.swap_remove(sheet) is not none {
-    @recalls = proof_only(@recalls + [Recall { sheet, sent_before: @ever_sent.size }])
-  }
+  taken = @sheets.swap_remove(sheet) else return
+  @recalls =
+    proof_only(@recalls + [Recall { sheet, drawing: taken.drawing, sent_before: @ever_sent.size }])
 }

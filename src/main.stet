@@ -169,6 +169,19 @@ fn update(history: History, chosen: Chosen, date: time.Date?) -> Outcome {
     result == if someone_waits { :outstanding } else { :up_to_date }
   }
 
+  // A recalled revision never takes the place of an earlier one without a row in the last warning.
+  claim if succeeds {
+    every recipient in 0..history.holdings.size {
+      every sheet: SheetId {
+        if report.is_resent(history, chosen, recipient, sheet) {
+          last warn(heading, _, found) returned _
+            and heading == "These were recalled, and are being sent again:"
+            and report.lists(found, recipient, sheet)
+        }
+      }
+    }
+  }
+
   planned = packets.plan(history.register, history.holdings, history.lists, chosen)
   print(writing.transmittals(history, planned, date else today()))
 

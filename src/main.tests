@@ -810,6 +810,21 @@ test "--only sends what the model does, and the rest then leaves all as one upda
   })
 }
 
+test "update names just the recalled revisions that the model sends in place of earlier ones" (
+  seed: u64,
+) with scenarios {
+  with_tool(() => {
+    var rng = random.new(seed), firm = Model.new(edit rng, has_lists: true)
+    for _ in 0..3 {
+      for _ in 0..rng.below(16) {
+        if rng.below(3) == 0 { firm.swap_drawing(edit rng) } else { firm.act(edit rng) }
+      }
+
+      firm.expect_staged_updates(edit rng)
+    }
+  })
+}
+
 test "transmittals are dated today in the user's time zone" with scenarios {
   with_tool(() => {
     for (setting, offset) in [("EAST-12", 12h), ("WEST12", -12h)] {

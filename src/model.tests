@@ -35,6 +35,7 @@ pub type Model {
   retirements: List<(Int, List<Int>)> = [],
   items: List<Item> = [],
   favored: List<(Int, Int)> = [],  // This person gave up a construction drawing for this sheet.
+  recalled: List<Item> = [],
   listings: List<Listing> = [],
   transmittal_count: Int = 0,
   only: List<Text> = [],  // The patterns that `update` is given.
@@ -159,11 +160,31 @@ fn Model.needs(self, person: Int) -> List<Text> {
   })
 }
 
+// Whether this run sends them a revision of the sheet that was recalled from them, and they hold an
+// earlier one.
+fn Model.is_resent(self, person: Int, sheet: Int) -> Bool {
+  @recalled.any(taken => {
+    taken.person == person
+      and taken.sheet == sheet
+      and taken.revision is some(revision)
+      and @needs(person).has("sheet S{sheet} {labels[revision]}")
+      and @items.any(item => {
+        item.person == person
+          and item.sheet == sheet
+          and item.revision is some(held)
+          and held < revision
+      })
+  })
+}
+
 // Hands a sheet, notice or recall line to one person.
 fn Model.deliver(edit self, person: Int, line: Str) {
   words = line.words().list()
   if words[0] == "recall" {
     for pattern in words[1..] {
+      @recalled.append(
+        @items.filter(item => item.person == person and matches(pattern, item.sheet))
+      )
       @items.retain(item => item.person != person or not matches(pattern, item.sheet))
       @favored.retain(entry => entry.0 != person or not matches(pattern, entry.1))
       @listings.push(Listing { person, pattern, lowest: none })
@@ -302,6 +323,16 @@ fn Model.may_send(self, recipients: [Int], contents: [Text]) -> Bool {
     or recipients.all(person => @named("P").has(person))
 }
 
+// Recalls a sheet from someone who holds it, and sends them any revision of it instead. `act`
+// seldom does both.
+pub fn Model.swap_drawing(edit self, edit rng: random.Rng) {
+  if @items.is_empty() { return }
+  item = @items[rng.below(@items.size)]
+  revision = any_revision(edit rng)
+  if not @may_issue(item.sheet, revision) { return }
+  @send([item.person], ["recall S{item.sheet}", "sheet S{item.sheet} {labels[revision]}"])
+}
+
 // Adds the new transmittals to the history.
 pub fn Model.log(edit self, output: Str) {
   @text.add(output)
@@ -438,6 +469,12 @@ fn Model.expect_update(self) -> Text {
   })
 
   waiting = rows.filter(row => row.contains(" waiting for "))
+  resent = @rows().filter(row => {
+    any person in 0..people {
+      row.starts_with("P{person} ") and @is_resent(person, sheet_in(row))
+    }
+  })
+
   var stderr = ""
   if not kept_back.is_empty() {
     stderr.add("These notices are kept back, since a successor wasn't chosen:\n")
@@ -446,6 +483,10 @@ fn Model.expect_update(self) -> Text {
 
   if not waiting.is_empty() {
     stderr.add("These can't be replaced yet:\n{table_of(waiting)}")
+  }
+
+  if not resent.is_empty() {
+    stderr.add("These were recalled, and are being sent again:\n{table_of(resent)}")
   }
 
   options = @only.map(pattern => " --only '{pattern}'").join("")

@@ -4,7 +4,7 @@ import ./choice { Chosen }
 import ./distribution { listed_for }
 import ./history { History }
 import ./holdings { Holding }
-import ./packets { gets_notice, lacks_unchosen, needs_notice }
+import ./packets { gets_notice, lacks_unchosen, needs, needs_notice }
 import ./register { SheetId }
 import ./standing { Standing, is_current, is_missing, missing_sheets, must_wait, standing_of }
 
@@ -135,6 +135,18 @@ pub fn kept_back(history: History, chosen: Chosen) -> List<Finding> {
   }
 
   found
+}
+
+// Whether their packet has a revision of the sheet that a recall took from them, in place of an
+// earlier one that they hold.
+pub spec fn is_resent(history: History, chosen: Chosen, recipient: Size, sheet: SheetId) -> Bool {
+  history.holdings.get(recipient) is some(holdings)
+    and chosen.has(sheet)
+    and needs(history.register, holdings, listed_for(history.lists, recipient), sheet)
+    and history.register.latest.get(sheet) is some(sent)
+    and holdings.was_recalled(sheet, sent)
+    and holdings.of(sheet).drawing is some(held)
+    and sent.is_later_than(held)
 }
 
 pub fn table_of(history: History, found: [Finding]) -> Text {
