@@ -34,6 +34,7 @@
     just what one plain `update` would have given them.
 14. Swapping one hyphen for another in a name or a pattern changes only how it's spelled. The
     hyphens are the plain one, U+2010 to U+2015 and U+2212.
+15. `update` never silently sends a recalled revision in place of an earlier one.
 
 ## Other rules
 - A packet is what one recipient is handed, so the fewest packets are one for each recipient who
@@ -74,6 +75,9 @@
 - A list may send a draft successor of a construction drawing that was recalled, since they no
   longer hold the drawing. To prevent that, recall the successor too, or list them
   `for construction`.
+- The warning about a recalled revision is for someone who holds an earlier revision of the same
+  sheet. There's none if they hold nothing of it, and get it by their list or as a split's successor.
+  A recall takes the revision that they held then, and counts for ever.
 - A pattern ignores case and invisible characters, even after its `*`. Accents count, so `E*`
   doesn't match É1.
 - A `distribute` or a `recall` is a record, so a history that names no sheet yet needn't be empty.

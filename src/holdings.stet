@@ -18,12 +18,25 @@ pub type Holdings {
   pub readonly sheets: Map<SheetId, Holding> = Map(),
   // These had `replaces_construction` until their own notices came.
   pub readonly once_favored: Set<SheetId> = Set(),
+  // The latest revision that a recall has taken of each sheet. Packets never have an earlier one.
+  pub readonly recalled: Map<SheetId, Revision> = Map(),
   pub readonly ever_sent: ProofOnly<List<(SheetId, Revision)>> = proof_only([]),
   pub readonly recalls: ProofOnly<List<Recall>> = proof_only([]),
 }
   // They're never thought to have a drawing that they weren't sent.
   claim every sheet, holding in @sheets {
     if holding.drawing is some(revision) { @ever_sent.has((sheet, revision)) }
+  }
+
+  // `recalled` has only drawings that a recall took, and no recall took a later one.
+  claim every sheet, revision in @recalled {
+    @was_recalled(sheet, revision) and @ever_sent.has((sheet, revision))
+  }
+
+  claim every recall in @recalls {
+    if recall.drawing is some(taken) {
+      @recalled.get(recall.sheet) is some(latest) and not taken.is_later_than(latest)
+    }
   }
 
 // Whether only a construction drawing will do.
@@ -218,4 +231,7 @@ fn Holdings.forget(edit self, sheet: SheetId) {
   taken = @sheets.swap_remove(sheet) else return
   @recalls =
     proof_only(@recalls + [Recall { sheet, drawing: taken.drawing, sent_before: @ever_sent.size }])
+  drawing = taken.drawing else return
+  edit latest = @recalled.get_or_insert(sheet, drawing)
+  if drawing.is_later_than(latest) { latest = drawing }
 }

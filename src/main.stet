@@ -192,9 +192,14 @@ fn update(history: History, chosen: Chosen, date: time.Date?) -> Outcome {
 
   var waiting = report.findings(history, :waiting)
   waiting.retain(finding => chosen.has(finding.sheet))
-  if waiting.is_empty() { return :up_to_date }
-  warn("These can't be replaced yet:", history, waiting)
-  :outstanding
+  if not waiting.is_empty() { warn("These can't be replaced yet:", history, waiting) }
+
+  resent = report.resent(history, chosen)
+  if not resent.is_empty() {
+    warn("These were recalled, and are being sent again:", history, resent)
+  }
+
+  if waiting.is_empty() { :up_to_date } else { :outstanding }
 }
 
 fn run(command: Command) -> Outcome {

@@ -149,6 +149,42 @@ pub spec fn is_resent(history: History, chosen: Chosen, recipient: Size, sheet: 
     and sent.is_later_than(held)
 }
 
+// Lists the holdings that this run replaces with a revision that was recalled from their holder.
+pub fn resent(history: History, chosen: Chosen) -> List<Finding> {
+  claim every finding in result { is_resent(history, chosen, finding.recipient, finding.sheet) }
+  claim every recipient in 0..history.holdings.size {
+    every sheet: SheetId {
+      if is_resent(history, chosen, recipient, sheet) { lists(result, recipient, sheet) }
+    }
+  }
+
+  var found = List<Finding>()
+  for recipient, holdings in history.holdings {
+    spec before = found
+    sheets = holdings.recalled.keys().sorted()
+    for at, sheet in sheets {
+      invariant every finding in found {
+        is_resent(history, chosen, finding.recipient, finding.sheet)
+      }
+
+      invariant before.is_prefix_of(found)
+      invariant every done in sheets[..at] {
+        if is_resent(history, chosen, recipient, done) { lists(found, recipient, done) }
+      }
+
+      holding = holdings.sheets.get(sheet) else continue
+      if holding.drawing is none or not chosen.has(sheet) { continue }
+      standing = standing_of(history.register, holdings, sheet)
+      if standing is :outdated(sent) | :waiting(_, some(sent))
+          and sent == holdings.recalled[sheet] {
+        found.push(Finding { recipient, sheet, holding, standing })
+      }
+    }
+  }
+
+  found
+}
+
 pub fn table_of(history: History, found: [Finding]) -> Text {
   var rows: List<List<Text>> = [["RECIPIENT", "SHEET", "HOLDS", "STATUS"]]
   for finding in found {
