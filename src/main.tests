@@ -1032,6 +1032,33 @@ test "the files are refused as empty just if none of them has a record" with sce
   })
 }
 
+fn out_of_order(file: Str, ahead: Str) -> CommandResult {
+  refusal(
+    "{file}: its transmittals are all dated before those in {ahead}, which is named ahead of it"
+  )
+}
+
+test "history files in the wrong order are refused" with scenarios {
+  with_tool(() => {
+    write_file("h2.txt", "transmittal T-1 2026-02-02\nto Ann\nsheet S1 1\n")
+    write_file(
+      "h10.txt",
+      "transmittal T-2 2026-09-01\nto Ann\nsheet G1 0\nrecall *\nrelease S1 2\n",
+    )
+    write_file("h11.txt", "release G1 1\n")
+    expect run_command("update scheme h10.txt h11.txt h2.txt --date 2026-12-01")
+      == out_of_order("h2.txt", ahead: "h10.txt")
+    expect run_command("update scheme h2.txt h10.txt h11.txt --date 2026-12-01") == CommandResult {}
+  })
+}
+
+test "a file that update wrote is refused too, if it's dated before the history" with scenarios {
+  with_tool(() => {
+    write_file("new", run_command("update scheme history --date 2026-03-01").stdout)
+    expect run_command("check scheme history new") == out_of_order("new", ahead: "history")
+  })
+}
+
 test "a mistake is reported with its file and line, and nothing is printed" with scenarios {
   with_tool(() => {
     expect run_command("check scheme x") == refusal("x: no such file or folder")
