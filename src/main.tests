@@ -1052,6 +1052,49 @@ test "history files in the wrong order are refused" with scenarios {
   })
 }
 
+// Runs both commands on files whose transmittals have these dates.
+fn expect_order_checked(files: [List<Text>]) {
+  var arguments = "scheme", refusals = List<CommandResult>()
+  for at, dates in files {
+    var text = "release S1 A\n"
+    for number, date in dates {
+      text.add("transmittal T{at}-{number} {date}\nto Ann\nsheet S1 A\n")
+    }
+
+    write_file("file{at}", text)
+    arguments.add(" file{at}")
+    for ahead, others in files[..at] {
+      if dates.is_empty() or others.is_empty() { continue }
+      if dates.all(date => others.all(other => date < other)) {
+        refusals.push(out_of_order("file{at}", ahead: "file{ahead}"))
+      }
+    }
+  }
+
+  for command in ["check", "update"] {
+    found = run_command("{command} {arguments}")
+    expect if refusals.is_empty() { found.exit_code == 0 } else { refusals.has(found) }
+  }
+}
+
+test "files are refused just if one is wholly dated before one that's ahead of it" with scenarios {
+  // A file has no transmittal, or one, or two in either order.
+  (early, middle, late) = ("2025-12-31", "2026-01-09", "9999-01-01")
+  kinds: List<List<Text>> = [
+    [],
+    [early],
+    [middle],
+    [late],
+    [early, middle],
+    [late, middle],
+    [early, late],
+  ]
+  (first, second) = (each(kinds), each(kinds))
+  with_tool(() => {
+    for third in kinds { expect_order_checked([first, second, third]) }
+  })
+}
+
 test "a file that update wrote is refused too, if it's dated before the history" with scenarios {
   with_tool(() => {
     write_file("new", run_command("update scheme history --date 2026-03-01").stdout)
