@@ -51,7 +51,10 @@
 - A word of a list counts as beginning with `#` even if invisible characters come before it.
   Nor do they hide a `for construction` at the end of a `distribute`.
 - Recipients and sheets are listed in the order that they first appear in the history.
-- A transmittal's date has to be a real one, but only the order of the lines affects the replay.
+- A transmittal's date has to be a real one. Dates can show that files are in the wrong order, but
+  only the order of the lines affects the replay.
+- A file's dates are compared once it's been read, so a line that's refused in it, or in a file ahead
+  of it, is reported instead. If it's dated before several files, the one that starts latest is named.
 - New transmittals follow the style of the last logged number that ends in a digit, from the highest
   with that prefix. If there's none, they start at T-1.
 - A logged transmittal is refused if its number is repeated, it lists a sheet twice, or it has no

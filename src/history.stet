@@ -14,6 +14,7 @@ pub type History {
   pub readonly register: Register = Register.new(),
   pub readonly sheets: Names = Names.new(),
   pub readonly transmittals: Names = Names.new(),
+  pub readonly dates: List<time.Date> = [],  // One for each of `transmittals`.
   pub readonly recipients: Names = Names.new(),
   pub readonly holdings: List<Holdings> = [],  // One for each of `recipients`.
   pub readonly lists: Lists = Map(),
@@ -127,15 +128,14 @@ fn History.apply(edit self, keyword: Keyword, rest: [Str], line_number: Int) {
 }
 
 fn History.begin_transmittal(edit self, number: Str, date: Str) {
-  if time.Date.parse(date) is none {
-    fail Mistake { message: "expected a date as YYYY-MM-DD, but found {date}" }
-  }
-
+  dated = time.Date.parse(date)
+    else fail Mistake { message: "expected a date as YYYY-MM-DD, but found {date}" }
   if @transmittals.find(number) is not none {
     fail Mistake { message: "transmittal {number} is logged twice" }
   }
 
   @transmittals.find_or_add(number)
+  @dates.push(dated)
   @open = OpenTransmittal { number }
 }
 

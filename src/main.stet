@@ -6,6 +6,7 @@ import time
 import zone
 import ./choice { Chosen }
 import ./distribution { listed_for }
+import ./file_order { FileOrder }
 import ./history { History }
 import ./lines { Mistake }
 import ./packets
@@ -75,10 +76,14 @@ fn read_history(scheme_file: cli.File, history_files: [cli.File]) -> History {
     fail bad_input("{scheme_file.text()}: the scheme has no revisions")
   }
 
-  var history = History.new(scheme)
+  var history = History.new(scheme), order = FileOrder.new()
   for file in history_files {
+    logged_before = history.dates.size
     read_words(file, (words, line_number) => history.replay(words, line_number))
     history.end_transmittal() catch e { fail mistake_in(file, none, e) }
+    order.add(file.text(), history.dates[logged_before..]) catch e {
+      fail mistake_in(file, none, e)
+    }
   }
 
   if history.is_empty() { fail bad_input("the history is empty") }
