@@ -995,6 +995,39 @@ test "a release of a pattern or of a list of sheets is refused" with scenarios {
   })
 }
 
+test "a space in a sheet's name is refused where it leaves a revision for the title"
+    with scenarios {
+  with_tool(() => {
+    write_history("transmittal T-1 2026-02-02; to Ann; sheet SK 11 2; release SK 11 3")
+    expect run_command("check scheme history") == refusal(
+      "history:3: \"SK 11 2\" has the revision 2 as its title, but a sheet's name can't have a space"
+    )
+  })
+}
+
+test "records that only resemble a slip are accepted" with scenarios {
+  stdout = """
+    RECIPIENT                SHEET  HOLDS  STATUS
+    Centre for Construction  A-1    -      listed, latest is 1
+    Centre for Construction  A-2    -      listed, latest is 0
+    Bo, Cy                   A-2    0      current
+    Di                       A-2    0      current
+
+    """
+  with_tool(() => {
+    write_history(
+      "distribute A-* to Centre for Construction; "
+        + "transmittal T-1 2026-03-02; to Bo, Cy; sheet A-1 1 2 bed flats, type *; "
+        + "transmittal T-2 2026-02-02; to Centre for Construction; recall S*"
+    )
+    write_file(
+      "more",
+      "transmittal T-3 2026-02-02\nto Bo, Cy\nto Di\nrecall A-1\nsheet A-2 0 100\n",
+    )
+    expect run_command("check scheme history more --all") == CommandResult { exit_code: 1, stdout }
+  })
+}
+
 test "a history that was wiped is refused" with scenarios {
   with_tool(() => {
     write_file("history", "")
