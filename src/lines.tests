@@ -60,6 +60,19 @@ test "a pattern is refused just if it isn't fit to be listed, or has a * before 
   }
 }
 
+test "a sheet's title is refused just if the whole of it is a revision" {
+  revisions = ["A", "Z", "0", "99"]
+  words = revisions[..] + ["a", "07", "100", "A..Z", "Plan"]
+  title = each(each(words), "{each(words)} {each(words)}")
+  rest = "SK {each("B", "11")} {title}"
+  records = "transmittal T1 2026-01-05; to Ann; sheet S1 A; {each("sheet", "release")} {rest}"
+  if revisions.has(title) {
+    expect history_of(records) fails Mistake { message, .. } and message.contains(rest)
+  } else {
+    expect history_of(records).sheets.spellings == ["S1", "SK"]
+  }
+}
+
 test "any word may be in a comment, a recipient's name, a title or a reason" {
   (word, _) = each_word()
   history = history_of(
