@@ -116,6 +116,10 @@ fn History.apply(edit self, keyword: Keyword, rest: [Str], line_number: Int) {
   match (keyword, rest) {
     (:transmittal, [number, date, ..]) => @begin_transmittal(number, date)
     (:to, [_, ..]) => @add_recipient(rest.join(" "), line_number)
+    (:sheet | :release, [_, _, title]) if @scheme.revision(title) is not none => fail Mistake {
+      message: "\"{rest.join(" ")}\" has the revision {title} as its title, "
+        + "but a sheet's name can't have a space",
+    }
     (:sheet, [name, label, ..]) => @send_sheet(name, label)
     (:notice, [name, ..]) => @send_notice(name)
     (:recall, [_, ..]) => for word in rest { @recall(@read_pattern(word)) }

@@ -75,9 +75,10 @@ test "a sheet's title is refused just if the whole of it is a revision" {
 
 test "any word may be in a comment, a recipient's name, a title or a reason" {
   (word, _) = each_word()
+  title = if word == "7" { "Level 7" } else { word }  // A revision alone isn't a sheet's title.
   history = history_of(
-    "# {word}; release S1 A {word}; withdraw S1; "
-      + "transmittal T1 2026-01-05 {word}; to {word}; sheet S2 A {word}; notice S1 {word}"
+    "# {word}; release S1 A {title}; withdraw S1; "
+      + "transmittal T1 2026-01-05 {word}; to {word}; sheet S2 A {title}; notice S1 {word}"
   )
   expect history.recipients.spellings == [word] and history.sheets.spellings == ["S1", "S2"]
   expect scheme_of("# {word}").is_empty()
