@@ -74,6 +74,13 @@ pub fn History.replay(edit self, words: [Str], line_number: Int) {
       and every recipient, before in old @holdings { identical(@holdings[recipient], before) }
   }
 
+  // Only a recall changes the record of what was recalled.
+  claim if succeeds and words.size > 0 and Keyword.from_name(words[0]) is not some(:recall) {
+    (old @holdings).size <= @holdings.size and every recipient, before in old @holdings {
+      @holdings[recipient].recalls == before.recalls
+    }
+  }
+
   // A split or a withdrawal retires the sheet that it names, in favor of just those that it lists.
   claim if succeeds and words.size > 0 {
     match Keyword.from_name(words[0]) {
@@ -252,11 +259,13 @@ fn History.send_notice(edit self, name: Str) {
 }
 
 fn History.recall(edit self, pattern: Pattern) {
-  // It takes just the pattern's sheets, from just the transmittal's recipients.
+  // It takes just the pattern's sheets, from just the transmittal's recipients, and notes which
+  // drawings those were.
   claim if succeeds {
     @holdings.size == old @holdings.size and every recipient, before in old @holdings {
       if (old self).is_addressed(recipient) {
         @holdings[recipient].lost_just(pattern.sheets, before)
+          and @holdings[recipient].noted_just(pattern.sheets, before)
       } else {
         identical(@holdings[recipient], before)
       }
@@ -281,6 +290,7 @@ fn History.recall(edit self, pattern: Pattern) {
     invariant every other, before in old @holdings {
       if recipients[..at].has(other) {
         @holdings[other].lost_just(pattern.sheets, before)
+          and @holdings[other].noted_just(pattern.sheets, before)
       } else {
         identical(@holdings[other], before)
       }

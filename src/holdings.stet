@@ -120,6 +120,15 @@ pub spec fn Holdings.lost_just(self, recalled: [SheetId], before: Holdings) -> B
   }
 }
 
+// Whether just the drawings that they held of these sheets have been added to what was recalled.
+pub spec fn Holdings.noted_just(self, recalled: [SheetId], before: Holdings) -> Bool {
+  every sheet: SheetId, revision: Revision {
+    @was_recalled(sheet, revision)
+      == (before.was_recalled(sheet, revision)
+        or (recalled.has(sheet) and before.of(sheet).drawing == revision))
+  }
+}
+
 // Whether they have neither this revision of the sheet nor a later one.
 pub fn Holdings.lacks(self, sheet: SheetId, revision: Revision) -> Bool {
   if @sheets.get(sheet) is some(holding) { holding.is_behind(revision) } else { true }
@@ -211,7 +220,7 @@ pub fn Holdings.receive_notice(edit self, sheet: SheetId, replacements: Set<Shee
 
 // They no longer hold these sheets or are owed them, and no notice counts as in their favor.
 pub fn Holdings.receive_recall(edit self, recalled: [SheetId]) {
-  claim @lost_just(recalled, old self)
+  claim @lost_just(recalled, old self) and @noted_just(recalled, old self)
   claim @ever_sent == old @ever_sent
   claim every register: Register {
     if (old self).forget_nothing(register) { @forget_nothing(register) }
@@ -221,7 +230,7 @@ pub fn Holdings.receive_recall(edit self, recalled: [SheetId]) {
 }
 
 fn Holdings.forget(edit self, sheet: SheetId) {
-  claim @lost_just([sheet], old self)
+  claim @lost_just([sheet], old self) and @noted_just([sheet], old self)
   claim @ever_sent == old @ever_sent
   claim every register: Register {
     if (old self).forget_nothing(register) { @forget_nothing(register) }

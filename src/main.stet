@@ -158,6 +158,8 @@ fn today() -> time.Date {
   local.to_local(Clock.now()).date
 }
 
+const resent_heading = "These were recalled, and are being sent again:"
+
 fn warn(heading: Str, history: History, found: [Finding]) {
   io.print_error("{heading}\n{report.table_of(history, found).trim_end()}")
 }
@@ -180,10 +182,17 @@ fn update(history: History, chosen: Chosen, date: time.Date?) -> Outcome {
       every sheet: SheetId {
         if report.is_resent(history, chosen, recipient, sheet) {
           last warn(heading, _, found) returned _
-            and heading == "These were recalled, and are being sent again:"
+            and heading == resent_heading
             and report.lists(found, recipient, sheet)
         }
       }
+    }
+  }
+
+  // That warning has no other rows.
+  claim before warn(heading, _, found) {
+    heading != resent_heading or every finding in found {
+      report.is_resent(history, chosen, finding.recipient, finding.sheet)
     }
   }
 
@@ -200,9 +209,7 @@ fn update(history: History, chosen: Chosen, date: time.Date?) -> Outcome {
   if not waiting.is_empty() { warn("These can't be replaced yet:", history, waiting) }
 
   resent = report.resent(history, chosen)
-  if not resent.is_empty() {
-    warn("These were recalled, and are being sent again:", history, resent)
-  }
+  if not resent.is_empty() { warn(resent_heading, history, resent) }
 
   if waiting.is_empty() { :up_to_date } else { :outstanding }
 }

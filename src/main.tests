@@ -481,12 +481,10 @@ test "whoever still holds a split sheet is sent even a successor that was recall
   })
 }
 
-const resent_heading = "These were recalled, and are being sent again:"
-
 test "update says when it sends a recalled revision in place of an earlier one" with scenarios {
   stdout = "\ntransmittal T-3 2026-04-01 Replacements and withdrawals\nto Ann\nto Bo\nsheet S1 3\n"
   stderr = """
-    {resent_heading}
+    These were recalled, and are being sent again:
     RECIPIENT  SHEET  HOLDS  STATUS
     Ann        S1     2      outdated, latest is 3
 
@@ -519,7 +517,7 @@ test "the table of what's sent again comes last, covers every recall, and has ju
 
     """
   resent = """
-    {resent_heading}
+    These were recalled, and are being sent again:
     RECIPIENT  SHEET  HOLDS  STATUS
     Ann        S1     1      outdated, latest is 3; waiting for S2 (no revision yet)
 
