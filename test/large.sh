@@ -101,7 +101,7 @@ code=0
 "$PROGRAM" check scheme listed > out || code=$?
 [ "$code" = 1 ] || { echo "expected exit code 1, but got $code"; exit 1; }
 expect_count out ' listed, latest is 1$' 1200000
-"$PROGRAM" update scheme listed > new
+"$PROGRAM" update scheme listed --date 2026-01-05 > new
 expect_count new '^to ' 300
 expect_count new '^sheet ' 4000
 expect_settled listed new
