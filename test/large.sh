@@ -1,6 +1,7 @@
 #!/bin/sh
 # Runs the built program on a history far larger than a real project's, on a long chain of splits,
-# on many splits that wait, and on long distribution lists. Some of them also go out with --only.
+# on many splits that wait, on long distribution lists, on many recalled drawings and on many files.
+# Some of them also go out with --only.
 set -eu
 
 printf 'draft A..Z\nconstruction 0..99\n' > scheme
@@ -120,3 +121,34 @@ expect_count again '^to Person [0-9]*[13579]$' 150
 expect_count again '^to ' 150
 expect_count again '^sheet ' 1000
 expect_count again '^notice ' 1000
+
+# 200 people each hold 2,000 sheets at 3. Twice, all are recalled and the revision before is sent.
+awk 'BEGIN {
+  for (revision = 3; revision > 0; revision--) {
+    print "transmittal T-" 4 - revision " 2026-01-05"
+    for (person = 0; person < 200; person++) print "to Person " person
+    print "recall *"
+    for (n = 0; n < 2000; n++) print "sheet S" (revision == 2 ? "\342\200\221" : "-") n " " revision
+  }
+}' > recalled
+"$PROGRAM" update scheme recalled > new 2> err
+expect_count new '^sheet S-[0-9]* 3$' 2000
+expect_count err '^These were recalled, and are being sent again:$' 1
+expect_count err ' 1  *outdated, latest is 3$' 400000
+"$PROGRAM" update scheme recalled --only 'S-1*' > new 2> err
+expect_count err ' 1  *outdated, latest is 3$' 222200
+
+# There's a file for each of 5,000 years. They're good in order, and refused with the last one first.
+awk 'BEGIN {
+  for (year = 2000; year < 7000; year++) {
+    file = "year" year
+    print "transmittal T-" year " " year "-01-05\nto Ann\nsheet S" year " 1" > file
+    close(file)
+  }
+}'
+expect_settled year*
+mv year6999 last
+code=0
+"$PROGRAM" check scheme last year* > out 2> err || code=$?
+[ "$code" = 2 ] || { echo "expected exit code 2, but got $code"; exit 1; }
+expect_count err 'year2000: .* last,' 1
