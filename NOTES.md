@@ -1,13 +1,10 @@
 # Notes
 
 ## Open questions about the spec
-- **What should `--only` do with a split whose sheet is chosen, but not all of its successors?** The
-  ticket has the notice go out, but rules 2 and 3 outrank it. Say that Ann holds S1 at 1 and a draft
-  of A1, S1 is split into A1, and A1 is now at 0. With `--only S1`, the notice alone would take her
-  construction drawing and leave her the draft, or nothing if she had no A1. So I keep a notice back
-  while its recipient lacks the latest revision of a successor that isn't chosen. Chosen successors
-  still go out. Those notices are listed on standard error, and don't affect the exit code, which
-  the ticket gives to the waiting rows alone.
+- **Should `update` also warn when it sends a recalled revision to someone who holds nothing of that
+  sheet?** Say that S1 is split into S2, S2 at 0 is recalled from Ann, and she still holds S1. She's
+  sent S2 at 0 again, as she would be if she were listed for it anew. I take "in place of an earlier
+  one" to mean an earlier revision of the same sheet, so neither gets a warning.
 
 ## Rules that must always hold
 1. Revisions are ordered by the declared scheme, so ten follows nine.
@@ -47,14 +44,16 @@
 - A new revision of a withdrawn or split sheet is refused.
 - The names of recipients, sheets and transmittals ignore case and invisible characters, and a
   recipient's ignores how wide its spaces are. Each is printed as it was first spelled. A revision
-  has to be spelled just as in the scheme.
+  has to be spelled just as in the scheme, also for a title to be refused as one. Case is by
+  Unicode's default rules, so the Turkish ı doesn't match I.
 - A word of a list counts as beginning with `#` even if invisible characters come before it.
   Nor do they hide a `for construction` at the end of a `distribute`.
 - Recipients and sheets are listed in the order that they first appear in the history.
 - A transmittal's date has to be a real one. Dates can show that files are in the wrong order, but
   only the order of the lines affects the replay.
-- A file's dates are compared once it's been read, so a line that's refused in it, or in a file ahead
-  of it, is reported instead. If it's dated before several files, the one that starts latest is named.
+- A file's dates are compared once it's been read, so a line that's refused in it, or in a file
+  ahead of it, is reported instead. If it's dated before several files, the message names the one
+  that starts latest.
 - New transmittals follow the style of the last logged number that ends in a digit, from the highest
   with that prefix. If there's none, they start at T-1.
 - A logged transmittal is refused if its number is repeated, it lists a sheet twice, or it has no
@@ -78,13 +77,22 @@
 - A list may send a draft successor of a construction drawing that was recalled, since they no
   longer hold the drawing. To prevent that, recall the successor too, or list them
   `for construction`.
-- The warning about a recalled revision is for someone who holds an earlier revision of the same
-  sheet. There's none if they hold nothing of it, and get it by their list or as a split's successor.
-  A recall takes the revision that they held then, and counts for ever.
+- A recall takes the revision that they held then, and counts for ever towards `update`'s warning. A
+  split sheet's last revision can be in both that table and the table of what's waiting.
 - A pattern ignores case and invisible characters, even after its `*`. Accents count, so `E*`
   doesn't match É1.
 - A `distribute` or a `recall` is a record, so a history that names no sheet yet needn't be empty.
 - Each `--only` takes one pattern. Spaces around it are ignored, and one with a space inside it is
-  refused.
+  refused. One that begins with a plain hyphen has to be joined to it, as in `--only=-1`.
+- With `--only`, a chosen split sheet's notice is kept back while its recipient lacks the latest
+  revision of a successor that isn't chosen. Chosen successors still go out. Those notices are
+  listed on standard error, and don't affect the exit code.
 - With `--only`, a chosen successor goes out even if the split sheet isn't chosen. Its holder keeps
   the split sheet until a later run sends the notice. A split that's waiting still waits, whole.
+  If its sheet isn't chosen it has no row, even if it holds up a chosen sheet.
+- An empty file, or a last line with no line break, gets no warning.
+- A draft that's released after a construction revision is ignored, with no warning. Someone who's
+  listed `for construction`, but holds a draft, is still sent later drafts.
+- A listed sheet has no row until it's due, even if it's a successor of one that they were listed
+  for and never sent.
+- A recipient's name may have a comma, so `to Bo, Cy` is one recipient.

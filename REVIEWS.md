@@ -1,4 +1,6 @@
 # Reviews
+The owner has decided gaps 1 to 14. Gaps 2, 3, 4, 11 and 12 led to new rules, and the rest are
+settled as the program answered then. README.md and NOTES.md say what holds today.
 
 ## 2027-01-09, at d2b7498
 **No bug found.** The gaps below are for the owner to decide.
