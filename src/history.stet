@@ -315,7 +315,7 @@ fn History.distribute(edit self, rest: [Str]) {
   end = rest.find_where(word => word == "to" or word == "for")
     else fail Keyword.distribute.wrong_form()
 
-  // Those words would become part of the name, and the list would go to nobody real.
+  // At the end, "for construction" would become part of the name of someone who doesn't exist.
   if " {names.visible_part(rest[end..].join(" "))}".ends_with(" for construction") {
     fail Mistake {
       message: "\"{rest.join(" ")}\" ends with \"for construction\", "

@@ -998,7 +998,8 @@ test "a space in a sheet's name is refused where it leaves a revision for the ti
   with_tool(() => {
     write_history("transmittal T-1 2026-02-02; to Ann; sheet SK 11 2; release SK 11 3")
     expect run_command("check scheme history") == refusal(
-      "history:3: \"SK 11 2\" has the revision 2 as its title, but a sheet's name can't have a space"
+      "history:3: \"SK 11 2\" has the revision 2 as its title, "
+        + "but a sheet's name can't have a space"
     )
   })
 }

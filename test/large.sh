@@ -138,7 +138,7 @@ expect_count err ' 1  *outdated, latest is 3$' 400000
 "$PROGRAM" update scheme recalled --only 'S-1*' > new 2> err
 expect_count err ' 1  *outdated, latest is 3$' 222200
 
-# There's a file for each of 5,000 years. They're good in order, and refused with the last one first.
+# There's a file for each of 5,000 years. They're refused only if they're out of order.
 awk 'BEGIN {
   for (year = 2000; year < 7000; year++) {
     file = "year" year
