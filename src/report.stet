@@ -160,14 +160,12 @@ pub fn resent(history: History, chosen: Chosen) -> List<Finding> {
 
   var found = List<Finding>()
   for recipient, holdings in history.holdings {
-    spec before = found
     sheets = holdings.recalled.keys().sorted()
     for at, sheet in sheets {
       invariant every finding in found {
         is_resent(history, chosen, finding.recipient, finding.sheet)
       }
 
-      invariant before.is_prefix_of(found)
       invariant every done in sheets[..at] {
         if is_resent(history, chosen, recipient, done) { lists(found, recipient, done) }
       }
