@@ -61,8 +61,15 @@ pub fn packet_for(register: Register, holdings: Holdings, listed: Listed = Map()
     result.notices.has(sheet) == needs_notice(register, holdings, sheet)
   }
 
-  claim result.is_empty() == every sheet: SheetId {
-    not needs(register, holdings, listed, sheet) and not needs_notice(register, holdings, sheet)
+  // It's empty just if they need nothing.
+  claim if result.is_empty() {
+    every sheet: SheetId {
+      not needs(register, holdings, listed, sheet) and not needs_notice(register, holdings, sheet)
+    }
+  }
+
+  claim result.is_empty() or any sheet: SheetId {
+    needs(register, holdings, listed, sheet) or needs_notice(register, holdings, sheet)
   } by {
     prove if result.sheets.size > 0 { needs(register, holdings, listed, result.sheets[0]) }
     prove if result.notices.size > 0 { needs_notice(register, holdings, result.notices[0]) }
