@@ -1,41 +1,31 @@
 # Notes
 
-## Open questions about the spec
-- **Should `update` also warn when it sends a recalled revision to someone who holds nothing of that
-  sheet?** Say that S1 is split into S2, S2 at 0 is recalled from Ann, and she still holds S1. She's
-  sent S2 at 0 again, as she would be if she were listed for it anew. I take "in place of an earlier
-  one" to mean an earlier revision of the same sheet, so neither gets a warning.
-
 ## Rules that must always hold
 1. Revisions are ordered by the declared scheme, so ten follows nine.
-2. A construction drawing is never replaced by a draft.
+2. A construction drawing is never replaced by a draft, whatever its holder is listed for.
 3. Anyone holding a sheet that was split is sent all of its successors, once each, when they're
    ready. That includes whoever was sent its last revision meanwhile. Its notice never goes out
    ahead of one of them, even with `--only`.
-4. Nobody is left with an outdated or withdrawn drawing, unless I'm told that they have to wait, or
-   `--only` didn't choose it.
+4. After an `update`, nobody is left with an outdated or withdrawn drawing, unless it says that they
+   have to wait or `--only` left it for later. After a plain one, everyone holds the latest revision
+   of each sheet that's due by their list, unless it replaces something that's waiting. Even those
+   who wait hold their sheet's last revision, unless that's a draft that would take the place of a
+   construction drawing.
 5. Nobody is sent a drawing that they already have, that's outdated, or that neither replaces
    something of theirs nor is due by their list. A split sheet is sent only at its last revision, to
    a holder who has to wait.
-6. Each recipient gets at most one packet, and equal packets share one transmittal.
-7. Once I add the new transmittals to the history, the same command has nothing more to send.
-8. After a plain `update`, nobody then holds an earlier revision of a sheet than its last, unless
-   the last is a draft that would take the place of a construction drawing.
-9. After a plain `update`, everyone then holds the latest revision of every sheet that's due by
-   their list, unless it replaces something that's waiting.
-10. After `recall *`, its recipients have no rows and get no packets, until a later line sends or
-    lists something for them.
-11. A list never replaces a construction drawing with a draft.
-12. `--only` never sends anyone something that a plain `update` wouldn't send them.
-13. Once its transmittals are logged, a plain `update` sends the rest, and everyone ends up holding
-    just what one plain `update` would have given them.
-14. Swapping one hyphen for another in a name or a pattern changes only how it's spelled. The
+6. Each recipient gets at most one packet, with nothing in it that they don't need, and equal
+   packets share one transmittal.
+7. Once the new transmittals are logged, the same command has nothing more to send.
+8. `--only` sends nothing that a plain `update` wouldn't. Once it's logged, a plain `update` sends
+   the rest, and everyone ends up holding just what one plain `update` would have given them.
+9. After `recall *`, its recipients have no rows and get no packets, until a later line sends or
+   lists something for them.
+10. Swapping one hyphen for another in a name or a pattern changes only how it's spelled. The
     hyphens are the plain one, U+2010 to U+2015 and U+2212.
-15. `update` never silently sends a recalled revision in place of an earlier one.
+11. `update` never silently sends a recalled revision in place of an earlier one of the same sheet.
 
 ## Other rules
-- A packet is what one recipient is handed, so the fewest packets are one for each recipient who
-  needs anything, with nothing in it that they don't need.
 - If someone's draft and construction drawing lead to the same draft successor, they're sent it in
   place of the draft. They keep the construction drawing, and get no notice for it yet.
 - If the history sends an earlier revision after a later one, such as draft C after construction 2,
