@@ -5,6 +5,9 @@ import ./register { Register, SheetId }
 import ./revisions { Revision }
 import ./scheme { Scheme }
 
+pub const example_scheme: [u8] = embed "../example/scheme.txt"
+pub const example_history: [u8] = embed "../example/history.txt"
+
 pub fn draft(number: Int) -> Revision { Revision { stage: :draft, series: 0, number } }
 
 pub fn construction(number: Int) -> Revision {

@@ -1,4 +1,6 @@
-import ./fixtures { history_of }
+import tasks
+import ./fixtures { example_history, history_of }
+import ./report
 
 // Lists what each recipient holds, as in "Ann: S1 A, S2 promised".
 fn held_after(text: Str) -> List<Text> {
@@ -227,4 +229,15 @@ test "a distribute line ends the transmittal above it" {
     outside_transmittal().message,
   )
   expect_refused("{second}; distribute * to Bo", "transmittal T2 ends with no sheets or notices")
+}
+
+// Changes one byte of the example, or cuts it short there.
+test "a damaged history is replayed or refused, with no panic" (position: u16, new_byte: u8?) {
+  var input = copy example_history
+  index = Int(position) % input.size
+  if new_byte is some(byte) { input[index] = byte } else { input.truncate(index) }
+  _ = tasks.isolated(limits: tasks.Limits { cpu: :total(1s), memory: 1 << 28 }, () => {
+    history = history_of(input.utf8_lossy()) catch _ { return 0 }
+    report.table_of(history, report.findings(history, :all)).size
+  })
 }

@@ -1,18 +1,14 @@
-// These tests run the real main on a simulated machine.
+// Runs the real main on a simulated machine. The command line is tested here, and each other topic
+// has a file in tests/ that uses these helpers.
 import random
-import tasks
 import time
 import unicode
 import server/scenarios { CommandResult, run_command, start_command, write_file }
-import ./fixtures { characters_where, history_of, hyphens }
+import ./fixtures { characters_where, example_history, example_scheme, hyphens }
 import ./model { Model }
-import ./names
-
-const example_scheme: [u8] = embed "../example/scheme.txt"
-const example_history: [u8] = embed "../example/history.txt"
 
 // The machine starts with the example's two files.
-fn with_tool(scene: fn()) {
+pub fn with_tool(scene: fn()) {
   scenarios.run(main, autostart: false, () => {
     write_file("scheme", example_scheme)
     write_file("history", example_history)
@@ -21,10 +17,23 @@ fn with_tool(scene: fn()) {
 }
 
 // Replaces the history. A semicolon ends a line.
-fn write_history(text: Str) { write_file("history", text.replace("; ", "\n")) }
+pub fn write_history(text: Str) { write_file("history", text.replace("; ", "\n")) }
 
-fn refusal(message: Str) -> CommandResult {
+pub fn refusal(message: Str) -> CommandResult {
   CommandResult { exit_code: 2, stderr: "drawings: {message}\n" }
+}
+
+// The arguments may be more history files, or options.
+pub fn update_with(arguments: Str) -> CommandResult {
+  run_command("update scheme history {arguments} --date 2026-04-01")
+}
+
+pub fn remark_in(word: Str) -> Text {
+  "\"{word}\" begins with #, but a comment needs a line of its own"
+}
+
+pub fn comma_in(word: Str) -> Text {
+  "\"{word}\" has a comma, but only spaces may separate a list"
 }
 
 test "check lists the example's outdated drawings" with scenarios {
@@ -623,10 +632,6 @@ const steel_waits = """
 
   """
 
-fn update_with(arguments: Str) -> CommandResult {
-  run_command("update scheme history {arguments} --date 2026-04-01")
-}
-
 test "--only sends one discipline's sheets once, and a plain update then sends the rest"
     with scenarios {
   architectural = """
@@ -949,22 +954,6 @@ test "swapping hyphens in names and patterns changes only how they're spelled" (
   })
 }
 
-test "the hyphens count as one, and no other punctuation does" {
-  for c in characters_where(
-    c => c is '!'..='~' | '\u{2000}'..='\u{2300}' | '\u{fe50}'..='\u{ff0f}'
-  ) {
-    expect (names.key_of("A{c}1") == names.key_of("A-1")) == hyphens.has("{c}")
-  }
-}
-
-fn remark_in(word: Str) -> Text {
-  "\"{word}\" begins with #, but a comment needs a line of its own"
-}
-
-fn comma_in(word: Str) -> Text {
-  "\"{word}\" has a comma, but only spaces may separate a list"
-}
-
 test "a remark after the scheme's revisions is refused" with scenarios {
   with_tool(() => {
     write_file("scheme", "draft A..H J..N P..Z # no I or O\nconstruction 0..99\n")
@@ -1148,17 +1137,6 @@ test "a mistake is reported with its file and line, and nothing is printed" with
     write_file("scheme", "")
     expect run_command("check scheme history") == refusal("scheme: the scheme has no revisions")
     expect run_command("check scheme").exit_code == 2
-  })
-}
-
-// Changes one byte of the example, or cuts it short there.
-test "a damaged history is replayed or refused, with no panic" (position: u16, new_byte: u8?) {
-  var input = copy example_history
-  index = Int(position) % input.size
-  if new_byte is some(byte) { input[index] = byte } else { input.truncate(index) }
-  _ = tasks.isolated(limits: tasks.Limits { cpu: :total(1s), memory: 1 << 28 }, () => {
-    history = history_of(input.utf8_lossy()) catch _ { return 0 }
-    report.table_of(history, report.findings(history, :all)).size
   })
 }
 

@@ -47,10 +47,3 @@ pub fn key_of(name: Str) -> Text {
 
 // The hyphens, dashes and minus sign that documents have in place of the plain hyphen.
 fn counts_as_hyphen(c: Char) -> Bool { c is '\u{2010}'..='\u{2015}' | '\u{2212}' }
-
-test "a name keeps its number and its first spelling" {
-  var names = Names.new()
-  expect ["Émile", "Acme", "éMILE"].map(name => names.find_or_add(name)) == [0, 1, 0]
-  expect names.spellings == ["Émile", "Acme"]
-  expect names.find("ACME") == 1 and names.find("Emile") is none
-}
