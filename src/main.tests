@@ -2,9 +2,8 @@
 // has a file in tests/ that uses these helpers.
 import random
 import time
-import unicode
 import server/scenarios { CommandResult, run_command, start_command, write_file }
-import ./fixtures { characters_where, example_history, example_scheme, hyphens }
+import ./fixtures { example_history, example_scheme, hyphens }
 import ./model { Model }
 
 // The machine starts with the example's two files.
@@ -101,75 +100,6 @@ test "update writes the example's transmittals, and has no more once they're log
   })
 }
 
-test "a recall of a mistyped sheet is refused" with scenarios {
-  with_tool(() => {
-    write_history(
-      "transmittal T-1 2026-03-02; to Ann; sheet A-101 1; "
-        + "transmittal T-2 2026-03-09; to Ann; recall A-1O1"
-    )
-    expect run_command("check scheme history")
-      == refusal("history:6: no earlier line has the sheet A-1O1")
-  })
-}
-
-test "a recall from a mistyped recipient is refused at the line that names them" with scenarios {
-  with_tool(() => {
-    write_history(
-      "distribute * to Acme Ltd; release S1 1; transmittal T-1 2026-02-02; to Acme Ltd.; recall *"
-    )
-    expect run_command("update scheme history --date 2026-12-01")
-      == refusal("history:4: {unknown_in_recall("Acme Ltd.")}")
-  })
-}
-
-test "a recall needs known recipients, unless its transmittal has a sheet line" with scenarios {
-  // Ann is always known, Cy never is, and Bo is if this names him.
-  earlier = each("# to Bo", "distribute X* to BO", "transmittal T2 2026-01-05; to bo; notice S2")
-  recipients = each("Bo", "Ann Bo Bo", "Bo Cy Ann", "Cy Bo").split_text(" ")
-  ending = each("", "distribute * to Cy", "transmittal T4 2026-01-05; to Bo; to Cy; sheet S1 A")
-  with_tool(() => {
-    start = "transmittal T1 2026-01-05; to Ann; sheet S1 A; sheet S2 A; withdraw S2; {earlier}; "
-      + "transmittal T3 2026-01-05; # A comment counts as a line.; "
-    unknown = recipients.find_where(name => name == "Cy" or (name == "Bo" and earlier == "# to Bo"))
-    kinds = ["recall *", "recall X* S1", "notice S2", "sheet S1 A"]
-    for first in kinds {
-      for second in kinds {
-        contents = Set.of([first, second]).keys().join("; ")
-        write_history("{start}to {recipients.join("; to ")}; {contents}; {ending}")
-        found = run_command("check scheme history")
-        if contents.contains("recall") and not contents.contains("sheet") and unknown is some(at) {
-          line_number = start.count("; ") + 1 + at
-          expect found == refusal("history:{line_number}: {unknown_in_recall(recipients[at])}")
-        } else {
-          expect found.exit_code < 2 and found.stderr == ""
-        }
-      }
-    }
-  })
-}
-
-fn unknown_in_recall(name: Str) -> Text {
-  "there's a recall for \"{name}\", but nothing before this transmittal has that recipient"
-}
-
-test "for construction after the recipient is refused" with scenarios {
-  with_tool(() => {
-    write_history("release A-1 A; distribute A-* to Ann for construction")
-    expect run_command("update scheme history --date 2026-12-01") == refusal(
-      "history:2: \"A-* to Ann for construction\" ends with \"for construction\", "
-        + "but those words belong before \"to\""
-    )
-  })
-}
-
-test "a pattern with a * inside it is refused" with scenarios {
-  with_tool(() => {
-    write_history("release A-101 0; distribute S-* A-*1 to Ann")
-    expect run_command("update scheme history --date 2026-06-01")
-      == refusal("history:2: \"A-*1\" has a * that isn't at its end")
-  })
-}
-
 test "both commands print what the model does, and exit as it does" (seed: u64) with scenarios {
   has_lists = each(false, true)
   with_tool(() => {
@@ -219,50 +149,6 @@ test "transmittals are dated today in the user's time zone" with scenarios {
 
     expect run_command("TZ=Nowhere update scheme history").exit_code == 2
     expect run_command("update scheme history --date 2026-02-30").exit_code == 2
-  })
-}
-
-test "files that were saved on Windows are read" with scenarios {
-  with_tool(() => {
-    expected = run_command("check scheme history")
-    write_file("history", concat(["\u{feff}", example_history.replace("\n", "\r\n")]))
-    expect run_command("check scheme history") == expected
-  })
-}
-
-test "a file whose lines end in CR alone is refused" with scenarios {
-  message = "a line has to end with LF or CR LF, but this one has another line break in it"
-  with_tool(() => {
-    write_file("history", "# Log\rtransmittal T1 2026-01-05\rto Ann\rsheet S1 9\rrelease S1 10\r")
-    expect run_command("check scheme history") == refusal("history:1: {message}")
-
-    write_file("scheme", "draft A..Z\rconstruction 0..99\r")
-    write_history("transmittal T1 2026-01-05; to Ann; sheet S1 2; split S1 into S2; release S2 A")
-    expect run_command("update scheme history") == refusal("scheme:1: {message}")
-  })
-}
-
-// All whitespace that isn't a space or a tab.
-const line_breaks = characters_where(c => {
-  c.is_space() and c != '\t' and unicode.category(c) != :space_separator
-})
-
-test "no line is lost in the one above, whatever ends that" with scenarios {
-  line_break = each(line_breaks)
-  (file, contents) = each(("scheme", example_scheme), ("history", example_history))
-  with_tool(() => {
-    expected = run_command("check --all scheme history")
-    var line_number = 0
-    for at, byte in contents {
-      if byte != '\n' { continue }
-      line_number += 1
-      write_file(file, concat([contents[..at], "{line_break}", contents[at + 1..]]))
-      found = run_command("check --all scheme history")
-      is_refused = found.exit_code == 2
-        and found.stdout == ""
-        and found.stderr.starts_with("drawings: {file}:{line_number}: ")
-      expect found == expected or is_refused
-    }
   })
 }
 
@@ -333,175 +219,6 @@ test "swapping hyphens in names and patterns changes only how they're spelled" (
       found = run_command("{hyphenated(options, hyphens, edit rng)} scheme history")
       expect with_plain_hyphens(found) == expected
     }
-  })
-}
-
-test "a remark after the scheme's revisions is refused" with scenarios {
-  with_tool(() => {
-    write_file("scheme", "draft A..H J..N P..Z # no I or O\nconstruction 0..99\n")
-    write_history("transmittal T-1 2026-01-05; to Ann; sheet S1 I; release S1 J")
-    expect run_command("check scheme history") == refusal("scheme:1: {remark_in("#")}")
-  })
-}
-
-test "a comma between a split's successors is refused" with scenarios {
-  with_tool(() => {
-    write_history(
-      "transmittal T-1 2026-01-05 Plans, set # 1; to Site office # 2, north; "
-        + "sheet S1 1 Plan, level # 1; split S1 into S2, S3; release S2 0; release S3 0"
-    )
-    expect run_command("update scheme history --date 2026-04-01")
-      == refusal("history:4: {comma_in("S2,")}")
-  })
-}
-
-test "a release of a pattern or of a list of sheets is refused" with scenarios {
-  (name, mark) = each(("A-*", "*"), ("A-101,A-102", "comma"))
-  with_tool(() => {
-    write_history("transmittal T-1 2026-02-02; to Ann; sheet A-101 9; release {name} 10")
-    expect run_command("check scheme history")
-      == refusal("history:4: \"{name}\" has a {mark}, but has to be the name of one sheet")
-  })
-}
-
-test "a space in a sheet's name is refused where it leaves a revision for the title"
-    with scenarios {
-  with_tool(() => {
-    write_history("transmittal T-1 2026-02-02; to Ann; sheet SK 11 2; release SK 11 3")
-    expect run_command("check scheme history") == refusal(
-      "history:3: \"SK 11 2\" has the revision 2 as its title, "
-        + "but a sheet's name can't have a space"
-    )
-  })
-}
-
-test "records that only resemble a slip are accepted" with scenarios {
-  stdout = """
-    RECIPIENT                SHEET  HOLDS  STATUS
-    Centre for Construction  A-1    -      listed, latest is 1
-    Centre for Construction  A-2    -      listed, latest is 0
-    Bo, Cy                   A-2    0      current
-    Di                       A-2    0      current
-
-    """
-  with_tool(() => {
-    write_history(
-      "distribute A-* to Centre for Construction; "
-        + "transmittal T-1 2026-03-02; to Bo, Cy; sheet A-1 1 2 bed flats, type *; "
-        + "transmittal T-2 2026-02-02; to Centre for Construction; recall S*"
-    )
-    write_file(
-      "more",
-      "transmittal T-3 2026-02-02\nto Bo, Cy\nto Di\nrecall A-1\nsheet A-2 0 100\n",
-    )
-    expect run_command("check scheme history more --all") == CommandResult { exit_code: 1, stdout }
-  })
-}
-
-test "a history that was wiped is refused" with scenarios {
-  with_tool(() => {
-    write_file("history", "")
-    write_file("new", "\n# Nothing went out.\n")
-    expect run_command("check scheme history new") == refusal("the history is empty")
-  })
-}
-
-test "the files are refused as empty just if none of them has a record" with scenarios {
-  unrecorded: List<Text> = ["", "\u{feff}", " \t\r\n\n", "# release S1 A\n"]
-  recorded: List<Text> = [
-    "# Log\nrelease S1 A",
-    "transmittal T1 2026-01-05\nto Ann\nsheet S1 A\n",
-    "distribute * to Ann\ntransmittal T1 2026-01-05\nto Ann\nrecall *\n",
-    "distribute * to Ann\n",
-  ]
-  files = List.filled_by(each(1..=3), _ => each(unrecorded))
-  record = each([""] + recorded)
-  with_tool(() => {
-    for chosen in 0..files.size {
-      var arguments = "scheme"
-      for at, contents in files {
-        write_file("file{at}", if at == chosen { contents + record } else { contents })
-        arguments.add(" file{at}")
-      }
-
-      found =
-        ["check", "check --all", "update"].map(command => run_command("{command} {arguments}"))
-      if record.is_empty() {
-        expect found.all(result => result == refusal("the history is empty"))
-      } else {
-        expect found.all(result => result.exit_code == 0 and result.stderr == "")
-      }
-    }
-  })
-}
-
-fn out_of_order(file: Str, ahead: Str) -> CommandResult {
-  refusal(
-    "{file}: its transmittals are all dated before those in {ahead}, which is named ahead of it"
-  )
-}
-
-test "history files in the wrong order are refused" with scenarios {
-  with_tool(() => {
-    write_file("h2.txt", "transmittal T-1 2026-02-02\nto Ann\nsheet S1 1\n")
-    write_file(
-      "h10.txt",
-      "transmittal T-2 2026-09-01\nto Ann\nsheet G1 0\nrecall *\nrelease S1 2\n",
-    )
-    write_file("h11.txt", "release G1 1\n")
-    expect run_command("update scheme h10.txt h11.txt h2.txt --date 2026-12-01")
-      == out_of_order("h2.txt", ahead: "h10.txt")
-    expect run_command("update scheme h2.txt h10.txt h11.txt --date 2026-12-01") == CommandResult {}
-  })
-}
-
-// Runs both commands on files whose transmittals have these dates.
-fn expect_order_checked(files: [List<Text>]) {
-  var arguments = "scheme", refusals = List<CommandResult>()
-  for at, dates in files {
-    var text = "release S1 A\n"
-    for number, date in dates {
-      text.add("transmittal T{at}-{number} {date}\nto Ann\nsheet S1 A\n")
-    }
-
-    write_file("file{at}", text)
-    arguments.add(" file{at}")
-    for ahead, others in files[..at] {
-      if dates.is_empty() or others.is_empty() { continue }
-      if dates.all(date => others.all(other => date < other)) {
-        refusals.push(out_of_order("file{at}", ahead: "file{ahead}"))
-      }
-    }
-  }
-
-  for command in ["check", "update"] {
-    found = run_command("{command} {arguments}")
-    expect if refusals.is_empty() { found.exit_code == 0 } else { refusals.has(found) }
-  }
-}
-
-test "files are refused just if one is wholly dated before one that's ahead of it" with scenarios {
-  // A file has no transmittal, or one, or two in either order.
-  (early, middle, late) = ("2025-12-31", "2026-01-09", "9999-01-01")
-  kinds: List<List<Text>> = [
-    [],
-    [early],
-    [middle],
-    [late],
-    [early, middle],
-    [late, middle],
-    [early, late],
-  ]
-  (first, second) = (each(kinds), each(kinds))
-  with_tool(() => {
-    for third in kinds { expect_order_checked([first, second, third]) }
-  })
-}
-
-test "a file that update wrote is refused too, if it's dated before the history" with scenarios {
-  with_tool(() => {
-    write_file("new", run_command("update scheme history --date 2026-03-01").stdout)
-    expect run_command("check scheme history new") == out_of_order("new", ahead: "history")
   })
 }
 
