@@ -1,9 +1,12 @@
 // Short ways to write values in tests.
+import time
 import ./history { History }
 import ./lines
+import ./packets
 import ./register { Register, SheetId }
 import ./revisions { Revision }
 import ./scheme { Scheme }
+import ./writing
 
 pub const example_scheme: [u8] = embed "../example/scheme.txt"
 pub const example_history: [u8] = embed "../example/history.txt"
@@ -33,12 +36,21 @@ pub fn scheme_of(text: Str) -> Scheme {
   scheme
 }
 
-// Replays records under the usual scheme. A semicolon ends a line too.
-pub fn history_of(text: Str) -> History {
-  var history = History.new(scheme_of(usual_scheme))
+// Replays the records. A semicolon ends a line too.
+pub fn history_of(text: Str, scheme: Str = usual_scheme) -> History {
+  var history = History.new(scheme_of(scheme))
   for at, line in text.replace(";", "\n").lines() { history.replay(lines.words_of(line), at + 1) }
   history.end_transmittal()
   history
+}
+
+pub const update_date = time.Date { year: 2026, month: 4, day: 1 }
+
+// The transmittals that a plain update writes after these records.
+pub fn update_after(records: Str, scheme: Str = usual_scheme) -> Text {
+  history = history_of(records, scheme)
+  planned = packets.plan(history.register, history.holdings, history.lists, :all)
+  writing.transmittals(history, planned, update_date)
 }
 
 pub const hyphens: List<Text> = [

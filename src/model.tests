@@ -1,14 +1,9 @@
 // Compares the program's output and exit codes with a slow model's, on random histories. The model
 // is written from README.md, and shares no code with the program.
 import random
-import time
 import server/scenarios { CommandResult, run_command, write_file }
-import ./fixtures { scheme_of }
-import ./history { History }
-import ./lines
-import ./packets
+import ./fixtures { history_of, update_after, update_date }
 import ./report
-import ./writing
 
 // Sorting these as text would give the wrong order in both stages.
 pub const scheme_text = "draft B A\nconstruction 9..11"
@@ -460,7 +455,7 @@ pub fn Model.expect_commands(self) -> Text {
 fn Model.expect_update(self) -> Text {
   write_file("scheme", scheme_text)
   write_file("history", @text)
-  stdout = @transmittals("2026-01-06")
+  stdout = @transmittals("{update_date}")
   rows = @rows().filter(row => @is_chosen(sheet_in(row)))
   kept_back = rows.filter(row => {
     any person in 0..people {
@@ -490,7 +485,7 @@ fn Model.expect_update(self) -> Text {
   }
 
   options = @only.map(pattern => " --only '{pattern}'").join("")
-  expect run_command("update scheme history --date 2026-01-06{options}")
+  expect run_command("update scheme history --date {update_date}{options}")
     == CommandResult { exit_code: if waiting.is_empty() { 0 } else { 1 }, stdout, stderr }
 
   stdout
@@ -514,63 +509,19 @@ pub fn Model.expect_staged_updates(self, edit rng: random.Rng) {
 
   staged.only = []
   staged.log(staged.expect_update())
-  expect replayed(staged.text).holdings.map(theirs => (theirs.sheets, theirs.once_favored))
-    == replayed(at_once.text).holdings.map(theirs => (theirs.sheets, theirs.once_favored))
-}
-
-fn replayed(text: Str) -> History {
-  var history = History.new(scheme_of(scheme_text))
-  for at, line in text.lines() { history.replay(lines.words_of(line), at + 1) }
-  history.end_transmittal()
-  history
-}
-
-fn program_output(text: Str) -> Text {
-  history = replayed(text)
-  planned = packets.plan(history.register, history.holdings, history.lists)
-  writing.transmittals(history, planned, time.Date { year: 2026, month: 1, day: 6 })
-}
-
-// Expects just what the model says is needed, with a transmittal for each different packet.
-fn Model.expect_output(self, output: Str) {
-  var sent = List.filled(people, List<Text>())
-  blocks = output.split_text("\ntransmittal ")[1..].map(block => block.lines())
-  for block in blocks {
-    contents = block[1..].filter(line => not line.starts_with("to "))
-    for person in 0..people {
-      if not block.has("to P{person}") { continue }
-      expect sent[person].is_empty()
-      sent[person] = contents.map(line => @without_reason(line)).sorted()
-    }
-  }
-
-  needed = List.filled_by(people, person => @needs(person))
-  expect sent == needed
-  expect blocks.size == Set.of(needed.filter(packet => not packet.is_empty())).size
-}
-
-// Checks the reason that a notice gives, and drops it.
-fn Model.without_reason(self, line: Str) -> Text {
-  ["notice", name, ..] = line.words().list() else return line
-  reason = line.trim_prefix("notice {name} ")
-  successors = @successors(name[1..].to_int() else panic("a sheet is S and a number"))
-  if successors.is_empty() {
-    expect reason == "withdrawn"
-  } else {
-    expect reason.trim_prefix("replaced by ").split_text(", ").sorted().join(" ")
-      == successors.map(next => "S{next}").sorted().join(" ")
-  }
-
-  "notice {name}"
+  expect history_of(staged.text, scheme_text).holdings
+      .map(theirs => (theirs.sheets, theirs.once_favored))
+    == history_of(at_once.text, scheme_text).holdings
+      .map(theirs => (theirs.sheets, theirs.once_favored))
 }
 
 test "the transmittals are the model's, and logging them leaves nothing to send" (seed: u64) {
   var rng = random.new(seed), model = Model.new(edit rng, has_lists: each(false, true))
   for _ in 0..6 {
     for _ in 0..rng.below(25) { model.act(edit rng) }
-    output = program_output(model.text)
-    model.expect_output(output)
-    expect program_output(model.text + output) == ""
+    output = update_after(model.text, scheme_text)
+    expect output == model.transmittals("{update_date}")
+    expect update_after(model.text + output, scheme_text) == ""
 
     // Sometimes they're sent, and sometimes the backlog grows.
     if rng.below(2) == 0 { model.log(output) }
@@ -579,9 +530,9 @@ test "the transmittals are the model's, and logging them leaves nothing to send"
 
 // Compares the program with the model now, and after each order of these lines that's allowed.
 fn Model.expect_every_order(self, pending: [Text]) {
-  history = replayed(@text)
+  history = history_of(@text, scheme_text)
   expect report.table_of(history, report.findings(history, :all)) == table_of(@rows())
-  expect program_output(@text) == @transmittals("2026-01-06")
+  expect update_after(@text, scheme_text) == @transmittals("{update_date}")
   for line in pending {
     if line == "notice S2" and not @is_retired(2) { continue }
     var next = copy self
@@ -630,9 +581,9 @@ test "after recall *, nothing concerns them until a line sends or lists somethin
   if not model.named("P").has(0) { model.distribute(["*"], false, 0) }
   model.send([0], ["recall *"])
   for _ in 0..20 {
-    history = replayed(model.text)
+    history = history_of(model.text, scheme_text)
     expect not report.table_of(history, report.findings(history, :all)).contains("P0")
-    expect not program_output(model.text).contains("P0")
+    expect not update_after(model.text, scheme_text).contains("P0")
 
     var next = copy model
     next.act(edit rng)

@@ -1,5 +1,5 @@
 import unicode
-import ./fixtures { characters_where, history_of, hyphens }
+import ./fixtures { characters_where, history_of, hyphens, update_after }
 
 fn two_after(labels: Str) -> Text {
   var used = Names.new()
@@ -23,12 +23,6 @@ test "numbers carry on from the highest whatever their hyphens, spelled as the l
 test "a number that's too long for an Int is never repeated" {
   expect two_after("1000000000000000000 999999999999999999")
     == "1000000000000000001 1000000000000000002"
-}
-
-fn update_after(records: Str) -> Text {
-  history = history_of(records)
-  planned = packets.plan(history.register, history.holdings, history.lists)
-  transmittals(history, planned, time.Date { year: 2026, month: 3, day: 1 })
 }
 
 const invisible_characters = characters_where(unicode.is_default_ignorable)
