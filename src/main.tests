@@ -4,7 +4,7 @@ import random
 import time
 import server/scenarios { CommandResult, run_command, start_command, write_file }
 import ./fixtures { example_history, example_scheme }
-import ./model { Model }
+import ./tests/random_histories { Firm }
 
 // The machine starts with the example's two files.
 pub fn with_tool(scene: fn()) {
@@ -103,11 +103,11 @@ test "update writes the example's transmittals, and has no more once they're log
 test "both commands print what the model does, and exit as it does" (seed: u64) with scenarios {
   has_lists = each(false, true)
   with_tool(() => {
-    var rng = random.new(seed), firm = Model.new(edit rng, has_lists)
+    var rng = random.new(seed), firm = Firm.new(edit rng, has_lists)
     for _ in 0..6 {
       for _ in 0..rng.below(12) { firm.act(edit rng) }
-      output = firm.expect_commands()
-      if rng.below(3) == 0 { firm.log(output) }
+      output = firm.model.expect_commands()
+      if rng.below(3) == 0 { firm.model.log(output) }
     }
   })
 }
@@ -117,10 +117,10 @@ test "--only sends what the model does, and the rest then leaves all as one upda
 ) with scenarios {
   has_lists = each(false, true)
   with_tool(() => {
-    var rng = random.new(seed), firm = Model.new(edit rng, has_lists)
+    var rng = random.new(seed), firm = Firm.new(edit rng, has_lists)
     for _ in 0..3 {
       for _ in 0..rng.below(16) { firm.act(edit rng) }
-      firm.expect_staged_updates(edit rng)
+      firm.model.expect_staged_updates(edit rng)
     }
   })
 }
@@ -129,13 +129,13 @@ test "update names just the recalled revisions that the model sends in place of 
   seed: u64,
 ) with scenarios {
   with_tool(() => {
-    var rng = random.new(seed), firm = Model.new(edit rng, has_lists: true)
+    var rng = random.new(seed), firm = Firm.new(edit rng, has_lists: true)
     for _ in 0..3 {
       for _ in 0..rng.below(16) {
         if rng.below(3) == 0 { firm.swap_drawing(edit rng) } else { firm.act(edit rng) }
       }
 
-      firm.expect_staged_updates(edit rng)
+      firm.model.expect_staged_updates(edit rng)
     }
   })
 }

@@ -4,31 +4,29 @@ import random
 import server/scenarios { CommandResult, run_command, write_file }
 import ./fixtures { history_of, update_after, update_date }
 import ./report
+import ./tests/random_histories { Firm }
 
 // Sorting these as text would give the wrong order in both stages.
 pub const scheme_text = "draft B A\nconstruction 9..11"
-const labels: List<Text> = ["B", "A", "9", "10", "11"]
+pub const labels: List<Text> = ["B", "A", "9", "10", "11"]
 const first_construction = 2
 
 // Some begin with others, so that patterns overlap.
-const sheet_numbers: List<Int> = [0, 1, 10, 2, 3, 11, 100, 20, 12]
-const people = 4
+pub const sheet_numbers: List<Int> = [0, 1, 10, 2, 3, 11, 100, 20, 12]
+pub const people = 4
 
 // Revisions are positions in `labels`. A promise has no revision.
-data Item { person: Int, sheet: Int, revision: Int?, is_construction: Bool }
+pub data Item { person: Int, sheet: Int, revision: Int?, is_construction: Bool }
 
 // A line that lists or unlists someone for a pattern. `lowest` is the earliest revision that's due.
 data Listing { person: Int, pattern: Text, lowest: Int? }
 
 // Nothing is summarized: every revision that was released or sent is kept.
 pub type Model {
-  sheets_used: Int,
-  people_used: Int,
-  has_lists: Bool = false,  // Whether it logs distribute and recall lines.
   pub readonly text: Text = "",
   released: List<(Int, Int)> = [],
   retirements: List<(Int, List<Int>)> = [],
-  items: List<Item> = [],
+  pub readonly items: List<Item> = [],
   favored: List<(Int, Int)> = [],  // This person gave up a construction drawing for this sheet.
   recalled: List<Item> = [],
   listings: List<Listing> = [],
@@ -36,17 +34,17 @@ pub type Model {
   only: List<Text> = [],  // The patterns that `update` is given.
 }
 
-// With fewer sheets and people, a history more often comes back to the same holding.
-pub fn Model.new(edit rng: random.Rng, has_lists: Bool) -> Model {
-  sheets_used = 3 + rng.below(sheet_numbers.size - 2)
-  Model { sheets_used, people_used: 1 + rng.below(people), has_lists }
-}
+pub fn Model.new() -> Model { Model {} }
 
-fn Model.latest(self, sheet: Int) -> Int? {
+pub fn Model.latest(self, sheet: Int) -> Int? {
   @released.filter(entry => entry.0 == sheet).map(entry => entry.1).max()
 }
 
-fn Model.is_retired(self, sheet: Int) -> Bool { @retirements.any(entry => entry.0 == sheet) }
+pub fn Model.is_retired(self, sheet: Int) -> Bool { @retirements.any(entry => entry.0 == sheet) }
+
+pub fn Model.is_known(self, sheet: Int) -> Bool {
+  @latest(sheet) is not none or @retirements.any(entry => entry.1.has(sheet))
+}
 
 // Applies each split in the order that it happened.
 fn Model.successors(self, sheet: Int) -> List<Int> {
@@ -206,12 +204,12 @@ fn Model.deliver(edit self, person: Int, line: Str) {
   }
 }
 
-fn Model.release(edit self, sheet: Int, revision: Int) {
+pub fn Model.release(edit self, sheet: Int, revision: Int) {
   @text.add("release S{sheet} {labels[revision]}\n")
   @released.push((sheet, revision))
 }
 
-fn Model.retire(edit self, sheet: Int, into: [Int]) {
+pub fn Model.retire(edit self, sheet: Int, into: [Int]) {
   names = into.map(next => "S{next}").join(" ")
   @text.add(if into.is_empty() { "withdraw S{sheet}\n" } else { "split S{sheet} into {names}\n" })
   @retirements.push((sheet, into))
@@ -225,14 +223,14 @@ fn Model.retire(edit self, sheet: Int, into: [Int]) {
   }
 }
 
-fn Model.distribute(edit self, patterns: [Text], is_for_construction: Bool, person: Int) {
+pub fn Model.distribute(edit self, patterns: [Text], is_for_construction: Bool, person: Int) {
   condition = if is_for_construction { " for construction" } else { "" }
   @text.add("distribute {patterns.join(" ")}{condition} to P{person}\n")
   lowest = if is_for_construction { first_construction } else { 0 }
   for pattern in patterns { @listings.push(Listing { person, pattern, lowest }) }
 }
 
-fn Model.send(edit self, recipients: [Int], contents: [Text]) {
+pub fn Model.send(edit self, recipients: [Int], contents: [Text]) {
   @transmittal_count += 1
   @text.add("transmittal T-{@transmittal_count} 2026-01-05\n")
   for person in recipients {
@@ -241,91 +239,6 @@ fn Model.send(edit self, recipients: [Int], contents: [Text]) {
   }
 
   for line in contents { @text.add("{line}\n") }
-}
-
-fn Model.may_issue(self, sheet: Int, revision: Int) -> Bool {
-  not @is_retired(sheet) or (@latest(sheet) is some(latest) and revision <= latest)
-}
-
-// Favors drafts, since one construction revision ends all waiting for a sheet.
-fn any_revision(edit rng: random.Rng) -> Int { min(rng.below(labels.size), rng.below(labels.size)) }
-
-fn Model.any_sheet(self, edit rng: random.Rng) -> Int { sheet_numbers[rng.below(@sheets_used)] }
-
-fn Model.is_known(self, sheet: Int) -> Bool {
-  @latest(sheet) is not none or @retirements.any(entry => entry.1.has(sheet))
-}
-
-// One or two patterns that the records allow.
-fn Model.any_patterns(self, edit rng: random.Rng, may_be_retired: Bool) -> List<Text> {
-  List.filled_by(1 + rng.below(2), _ => {
-    sheet = @any_sheet(edit rng)
-    may_be_named = @is_known(sheet) and (may_be_retired or not @is_retired(sheet))
-    match rng.below(10) {
-      0 => "*"
-      1 => "S*"
-      2..=7 if may_be_named => "S{sheet}"
-      else => "S{sheet}*"
-    }
-  })
-}
-
-// Logs something that the drafting room might do, if the records allow it.
-pub fn Model.act(edit self, edit rng: random.Rng) {
-  sheet = @any_sheet(edit rng)
-  revision = any_revision(edit rng)
-  match rng.below(if @has_lists { 10 } else { 8 }) {
-    0..=4 => @transmit(edit rng)
-    5 if @may_issue(sheet, revision) => @release(sheet, revision)
-    6..=7 if @is_known(sheet) and not @is_retired(sheet) => {
-      drawn = Set.of(List.filled_by(rng.below(4), _ => @any_sheet(edit rng))).keys()
-      @retire(sheet, drawn.filter(next => next != sheet and not @is_retired(next)))
-    }
-    8..=9 => {
-      patterns = @any_patterns(edit rng, may_be_retired: false)
-      @distribute(patterns, rng.below(2) == 0, rng.below(@people_used))
-    }
-    else => {}
-  }
-}
-
-// Logs a transmittal with up to three sheets and notices, and perhaps a recall, in any order.
-fn Model.transmit(edit self, edit rng: random.Rng) {
-  var contents = List<Text>()
-  for sheet in Set.of(List.filled_by(1 + rng.below(3), _ => @any_sheet(edit rng))) {
-    revision = any_revision(edit rng)
-    if @is_retired(sheet) and rng.below(3) > 0 {
-      contents.push("notice S{sheet}")
-    } else if @may_issue(sheet, revision) {
-      contents.push("sheet S{sheet} {labels[revision]}")
-    }
-  }
-
-  if @has_lists and rng.below(3) == 0 {
-    patterns = @any_patterns(edit rng, may_be_retired: true)
-    contents.insert(rng.below(contents.size + 1), "recall {patterns.join(" ")}")
-  }
-
-  if contents.is_empty() { return }
-  recipients = Set.of([rng.below(@people_used), rng.below(@people_used)]).keys()
-  if @may_send(recipients, contents) { @send(recipients, contents) }
-}
-
-// A transmittal that has a recall and no sheet can only go to people who've been named before.
-fn Model.may_send(self, recipients: [Int], contents: [Text]) -> Bool {
-  not contents.any(line => line.starts_with("recall "))
-    or contents.any(line => line.starts_with("sheet "))
-    or recipients.all(person => @named("P").has(person))
-}
-
-// Recalls a sheet from someone who holds it, and sends them any revision of it instead. `act`
-// seldom does both.
-pub fn Model.swap_drawing(edit self, edit rng: random.Rng) {
-  if @items.is_empty() { return }
-  item = @items[rng.below(@items.size)]
-  revision = any_revision(edit rng)
-  if not @may_issue(item.sheet, revision) { return }
-  @send([item.person], ["recall S{item.sheet}", "sheet S{item.sheet} {labels[revision]}"])
 }
 
 // Adds the new transmittals to the history.
@@ -338,7 +251,7 @@ pub fn Model.log(edit self, output: Str) {
 }
 
 // The people ("P") or the sheets ("S"), in the order that the history first names them.
-fn Model.named(self, letter: Str) -> List<Int> {
+pub fn Model.named(self, letter: Str) -> List<Int> {
   Set.of(@text.words().filter_map(word => (try word.strip_prefix(letter)).to_int())).keys()
 }
 
@@ -516,15 +429,15 @@ pub fn Model.expect_staged_updates(self, edit rng: random.Rng) {
 }
 
 test "the transmittals are the model's, and logging them leaves nothing to send" (seed: u64) {
-  var rng = random.new(seed), model = Model.new(edit rng, has_lists: each(false, true))
+  var rng = random.new(seed), firm = Firm.new(edit rng, has_lists: each(false, true))
   for _ in 0..6 {
-    for _ in 0..rng.below(25) { model.act(edit rng) }
-    output = update_after(model.text, scheme_text)
-    expect output == model.transmittals("{update_date}")
-    expect update_after(model.text + output, scheme_text) == ""
+    for _ in 0..rng.below(25) { firm.act(edit rng) }
+    output = update_after(firm.model.text, scheme_text)
+    expect output == firm.model.transmittals("{update_date}")
+    expect update_after(firm.model.text + output, scheme_text) == ""
 
     // Sometimes they're sent, and sometimes the backlog grows.
-    if rng.below(2) == 0 { model.log(output) }
+    if rng.below(2) == 0 { firm.model.log(output) }
   }
 }
 
@@ -548,7 +461,7 @@ fn Model.expect_every_order(self, pending: [Text]) {
 
 // Random histories seldom pass a promise through two notices.
 test "the model agrees on every order of notices and drafts, where two sheets join and split" {
-  var model = Model { sheets_used: 4, people_used: 1 }
+  var model = Model.new()
   model.send([0], ["sheet S0 9", "sheet S1 B"])
   model.retire(0, [2])
   model.retire(1, [2])
@@ -560,7 +473,7 @@ test "the model agrees on every order of notices and drafts, where two sheets jo
 }
 
 test "the model agrees on every order of a list, a recall, notices and a split" {
-  var model = Model { sheets_used: 4, people_used: 1 }
+  var model = Model.new()
   model.send([0], ["sheet S0 9"])
   model.retire(0, [2])
   model.release(2, 1)
@@ -576,19 +489,19 @@ test "the model agrees on every order of a list, a recall, notices and a split" 
 }
 
 test "after recall *, nothing concerns them until a line sends or lists something" (seed: u64) {
-  var rng = random.new(seed), model = Model.new(edit rng, has_lists: true)
-  for _ in 0..rng.below(20) { model.act(edit rng) }
-  if not model.named("P").has(0) { model.distribute(["*"], false, 0) }
-  model.send([0], ["recall *"])
+  var rng = random.new(seed), firm = Firm.new(edit rng, has_lists: true)
+  for _ in 0..rng.below(20) { firm.act(edit rng) }
+  if not firm.model.named("P").has(0) { firm.model.distribute(["*"], false, 0) }
+  firm.model.send([0], ["recall *"])
   for _ in 0..20 {
-    history = history_of(model.text, scheme_text)
+    history = history_of(firm.model.text, scheme_text)
     expect not report.table_of(history, report.findings(history, :all)).contains("P0")
-    expect not update_after(model.text, scheme_text).contains("P0")
+    expect not update_after(firm.model.text, scheme_text).contains("P0")
 
-    var next = copy model
+    var next = copy firm
     next.act(edit rng)
-    added = next.text[model.text.size..]
+    added = next.model.text[firm.model.text.size..]
     is_given = added.contains("to P0") and (added.contains("sheet") or added.contains("distribute"))
-    if not is_given { model = next }
+    if not is_given { firm = next }
   }
 }

@@ -3,7 +3,8 @@ import random
 import server/scenarios { CommandResult, run_command, write_file }
 import ../fixtures { hyphens }
 import ../main { update_with, with_tool, write_history }
-import ../model { Model }
+import ../model
+import ./random_histories { Firm }
 
 // Puts a hyphen in each of the model's names and patterns, drawing each one from these.
 fn hyphenated(text: Str, choices: [Text], edit rng: random.Rng) -> Text {
@@ -59,11 +60,11 @@ test "hyphens match in every kind of name and pattern, and are printed as first 
 test "swapping hyphens in names and patterns changes only how they're spelled" (seed: u64)
     with scenarios {
   with_tool(() => {
-    var rng = random.new(seed), firm = Model.new(edit rng, has_lists: true)
+    var rng = random.new(seed), firm = Firm.new(edit rng, has_lists: true)
     for _ in 0..rng.below(30) { firm.act(edit rng) }
 
     // Sometimes a number is logged twice.
-    records = firm.text + if rng.below(8) == 0 { "transmittal T-1 2026-01-05\n" } else { "" }
+    records = firm.model.text + if rng.below(8) == 0 { "transmittal T-1 2026-01-05\n" } else { "" }
     write_file("scheme", model.scheme_text)
     for options in ["check --all", "update", "update --only S0 --only 'S1*'"] {
       write_file("history", hyphenated(records, ["-"], edit rng))
