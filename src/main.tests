@@ -1,10 +1,8 @@
 // Runs the real main on a simulated machine. The command line is tested here, and each other topic
 // has a file in tests/ that uses these helpers.
-import random
 import time
 import server/scenarios { CommandResult, run_command, start_command, write_file }
 import ./fixtures { example_history, example_scheme }
-import ./tests/random_histories { Firm }
 
 // The machine starts with the example's two files.
 pub fn with_tool(scene: fn()) {
@@ -97,46 +95,6 @@ test "update writes the example's transmittals, and has no more once they're log
       == CommandResult { exit_code: 1, stdout, stderr }
     write_file("history", concat([example_history.trim_end(), stdout]))
     expect run_command("update scheme history") == CommandResult { exit_code: 1, stderr }
-  })
-}
-
-test "both commands print what the model does, and exit as it does" (seed: u64) with scenarios {
-  has_lists = each(false, true)
-  with_tool(() => {
-    var rng = random.new(seed), firm = Firm.new(edit rng, has_lists)
-    for _ in 0..6 {
-      for _ in 0..rng.below(12) { firm.act(edit rng) }
-      output = firm.model.expect_commands()
-      if rng.below(3) == 0 { firm.model.log(output) }
-    }
-  })
-}
-
-test "--only sends what the model does, and the rest then leaves all as one update would" (
-  seed: u64,
-) with scenarios {
-  has_lists = each(false, true)
-  with_tool(() => {
-    var rng = random.new(seed), firm = Firm.new(edit rng, has_lists)
-    for _ in 0..3 {
-      for _ in 0..rng.below(16) { firm.act(edit rng) }
-      firm.model.expect_staged_updates(edit rng)
-    }
-  })
-}
-
-test "update names just the recalled revisions that the model sends in place of earlier ones" (
-  seed: u64,
-) with scenarios {
-  with_tool(() => {
-    var rng = random.new(seed), firm = Firm.new(edit rng, has_lists: true)
-    for _ in 0..3 {
-      for _ in 0..rng.below(16) {
-        if rng.below(3) == 0 { firm.swap_drawing(edit rng) } else { firm.act(edit rng) }
-      }
-
-      firm.model.expect_staged_updates(edit rng)
-    }
   })
 }
 

@@ -1,6 +1,6 @@
 // Draws random histories that the program has to accept, and logs them in the model.
 import random
-import ../model { Model, labels, people, sheet_numbers }
+import ./model { Model, labels, people, sheet_numbers }
 
 pub type Firm {
   pub model: Model = Model.new(),

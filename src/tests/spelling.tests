@@ -3,7 +3,7 @@ import random
 import server/scenarios { CommandResult, run_command, write_file }
 import ../fixtures { hyphens }
 import ../main { update_with, with_tool, write_history }
-import ../model
+import ./model
 import ./random_histories { Firm }
 
 // Puts a hyphen in each of the model's names and patterns, drawing each one from these.

@@ -1,15 +1,11 @@
-// Compares the program's output and exit codes with a slow model's, on random histories. The model
-// is written from README.md, and shares no code with the program.
-import random
-import server/scenarios { CommandResult, run_command, write_file }
-import ./fixtures { history_of, update_after, update_date }
-import ./report
-import ./tests/random_histories { Firm }
+// A slow model of both commands. It's written from README.md, and shares no code with the program.
+import time
+import server/scenarios { CommandResult }
 
 // Sorting these as text would give the wrong order in both stages.
 pub const scheme_text = "draft B A\nconstruction 9..11"
 pub const labels: List<Text> = ["B", "A", "9", "10", "11"]
-const first_construction = 2
+pub const first_construction = 2
 
 // Some begin with others, so that patterns overlap.
 pub const sheet_numbers: List<Int> = [0, 1, 10, 2, 3, 11, 100, 20, 12]
@@ -31,7 +27,7 @@ pub type Model {
   recalled: List<Item> = [],
   listings: List<Listing> = [],
   transmittal_count: Int = 0,
-  only: List<Text> = [],  // The patterns that `update` is given.
+  pub only: List<Text> = [],  // The patterns that `update` is given.
 }
 
 pub fn Model.new() -> Model { Model {} }
@@ -282,7 +278,7 @@ fn Model.status(self, person: Int, sheet: Int, held: Int?) -> Text {
 }
 
 // The rows of `check --all`. No name or label here is wider than its column's heading.
-fn Model.rows(self) -> List<Text> {
+pub fn Model.rows(self) -> List<Text> {
   var rows = List<Text>()
   for person in @named("P") {
     for sheet in @named("S") {
@@ -302,12 +298,8 @@ fn Model.rows(self) -> List<Text> {
   rows
 }
 
-fn table_of(rows: [Text]) -> Text {
+pub fn table_of(rows: [Text]) -> Text {
   "RECIPIENT  SHEET  HOLDS  STATUS\n{rows.map(row => "{row}\n").join("")}"
-}
-
-fn listing(rows: [Text]) -> Text {
-  if rows.is_empty() { "Everyone is up to date.\n" } else { table_of(rows) }
 }
 
 // The lines of this person's transmittal that follow its recipients.
@@ -325,7 +317,7 @@ fn Model.packet(self, person: Int) -> Text {
   sheets + notices
 }
 
-fn Model.transmittals(self, date: Str) -> Text {
+pub fn Model.transmittals(self, date: time.Date) -> Text {
   var text = "", number = @transmittal_count
   for packet, recipients in @named("P").group_by(person => @packet(person)) {
     if packet.is_empty() { continue }
@@ -338,37 +330,20 @@ fn Model.transmittals(self, date: Str) -> Text {
   text
 }
 
-// Runs both commands in a scenario, and expects just the model's output and exit codes. Returns the
-// new transmittals.
-pub fn Model.expect_commands(self) -> Text {
-  write_file("scheme", scheme_text)
-  write_file("history", @text)
-  if @text.is_empty() {
-    for command in ["check", "check --all", "update"] {
-      expect run_command("{command} scheme history")
-        == CommandResult { exit_code: 2, stderr: "drawings: the history is empty\n" }
-    }
-
-    return ""
-  }
-
+// What `check` prints, with or without --all, and how it exits.
+pub fn Model.check(self, shows_all: Bool) -> CommandResult {
   rows = @rows()
   outstanding = rows.filter(row => not row.ends_with(" current"))
-  exit_code: u8 = if outstanding.is_empty() { 0 } else { 1 }
-  expect run_command("check scheme history")
-    == CommandResult { exit_code, stdout: listing(outstanding) }
-  expect run_command("check --all scheme history")
-    == CommandResult { exit_code, stdout: listing(rows) }
-
-  @expect_update()
+  shown = if shows_all { rows } else { outstanding }
+  CommandResult {
+    exit_code: if outstanding.is_empty() { 0 } else { 1 },
+    stdout: if shown.is_empty() { "Everyone is up to date.\n" } else { table_of(shown) },
+  }
 }
 
-// Runs `update` in a scenario, and expects just the model's output and exit code. Returns the new
-// transmittals.
-fn Model.expect_update(self) -> Text {
-  write_file("scheme", scheme_text)
-  write_file("history", @text)
-  stdout = @transmittals("{update_date}")
+// What `update` prints, and how it exits.
+pub fn Model.update(self, date: time.Date) -> CommandResult {
+  stdout = @transmittals(date)
   rows = @rows().filter(row => @is_chosen(sheet_in(row)))
   kept_back = rows.filter(row => {
     any person in 0..people {
@@ -397,111 +372,5 @@ fn Model.expect_update(self) -> Text {
     stderr.add("These were recalled, and are being sent again:\n{table_of(resent)}")
   }
 
-  options = @only.map(pattern => " --only '{pattern}'").join("")
-  expect run_command("update scheme history --date {update_date}{options}")
-    == CommandResult { exit_code: if waiting.is_empty() { 0 } else { 1 }, stdout, stderr }
-
-  stdout
-}
-
-// Sends the sheets that some patterns choose, and then the rest. Expects the model's output each
-// time, and the same holdings in the end as after one plain `update`.
-pub fn Model.expect_staged_updates(self, edit rng: random.Rng) {
-  known = @named("S").filter(sheet => @is_known(sheet))
-  if known.is_empty() { return }
-  var at_once = copy self, staged = copy self
-  at_once.log(at_once.expect_update())
-  for _ in 0..=rng.below(2) {
-    staged.only = List.filled_by(1 + rng.below(3), _ => {
-      "S{known[rng.below(known.size)]}{if rng.below(3) == 0 { "*" } else { "" }}"
-    })
-
-    staged.log(staged.expect_update())
-    expect staged.expect_update() == ""
-  }
-
-  staged.only = []
-  staged.log(staged.expect_update())
-  expect history_of(staged.text, scheme_text).holdings
-      .map(theirs => (theirs.sheets, theirs.once_favored))
-    == history_of(at_once.text, scheme_text).holdings
-      .map(theirs => (theirs.sheets, theirs.once_favored))
-}
-
-test "the transmittals are the model's, and logging them leaves nothing to send" (seed: u64) {
-  var rng = random.new(seed), firm = Firm.new(edit rng, has_lists: each(false, true))
-  for _ in 0..6 {
-    for _ in 0..rng.below(25) { firm.act(edit rng) }
-    output = update_after(firm.model.text, scheme_text)
-    expect output == firm.model.transmittals("{update_date}")
-    expect update_after(firm.model.text + output, scheme_text) == ""
-
-    // Sometimes they're sent, and sometimes the backlog grows.
-    if rng.below(2) == 0 { firm.model.log(output) }
-  }
-}
-
-// Compares the program with the model now, and after each order of these lines that's allowed.
-fn Model.expect_every_order(self, pending: [Text]) {
-  history = history_of(@text, scheme_text)
-  expect report.table_of(history, report.findings(history, :all)) == table_of(@rows())
-  expect update_after(@text, scheme_text) == @transmittals("{update_date}")
-  for line in pending {
-    if line == "notice S2" and not @is_retired(2) { continue }
-    var next = copy self
-    match line {
-      "split S2 into S3" => next.retire(2, [3])
-      "distribute S2" => if not @is_retired(2) { next.distribute(["S2"], false, 0) }
-      else => next.send([0], [line])
-    }
-
-    next.expect_every_order(pending.filter(other => other != line))
-  }
-}
-
-// Random histories seldom pass a promise through two notices.
-test "the model agrees on every order of notices and drafts, where two sheets join and split" {
-  var model = Model.new()
-  model.send([0], ["sheet S0 9", "sheet S1 B"])
-  model.retire(0, [2])
-  model.retire(1, [2])
-  model.release(2, each(0..=first_construction))
-  model.release(3, each(0..=first_construction))
-  model.expect_every_order([
-    "notice S0", "notice S1", "sheet S2 B", "split S2 into S3", "notice S2", "sheet S3 B",
-  ])
-}
-
-test "the model agrees on every order of a list, a recall, notices and a split" {
-  var model = Model.new()
-  model.send([0], ["sheet S0 9"])
-  model.retire(0, [2])
-  model.release(2, 1)
-  model.release(3, each(1, first_construction))
-  model.expect_every_order([
-    "notice S0",
-    "sheet S2 B",
-    "split S2 into S3",
-    "notice S2",
-    "distribute S2",
-    each("recall S0", "recall S2", "recall S3*"),
-  ])
-}
-
-test "after recall *, nothing concerns them until a line sends or lists something" (seed: u64) {
-  var rng = random.new(seed), firm = Firm.new(edit rng, has_lists: true)
-  for _ in 0..rng.below(20) { firm.act(edit rng) }
-  if not firm.model.named("P").has(0) { firm.model.distribute(["*"], false, 0) }
-  firm.model.send([0], ["recall *"])
-  for _ in 0..20 {
-    history = history_of(firm.model.text, scheme_text)
-    expect not report.table_of(history, report.findings(history, :all)).contains("P0")
-    expect not update_after(firm.model.text, scheme_text).contains("P0")
-
-    var next = copy firm
-    next.act(edit rng)
-    added = next.model.text[firm.model.text.size..]
-    is_given = added.contains("to P0") and (added.contains("sheet") or added.contains("distribute"))
-    if not is_given { firm = next }
-  }
+  CommandResult { exit_code: if waiting.is_empty() { 0 } else { 1 }, stdout, stderr }
 }
