@@ -3,23 +3,13 @@
 # on many splits that wait, on long distribution lists, on many recalled drawings and on many files.
 # Some of them also go out with --only.
 set -eu
+. "$(dirname "$0")/expect.sh"
 
 printf 'draft A..Z\nconstruction 0..99\n' > scheme
 
-expect_count() {
-  count=$(grep -c "$2" "$1") || true
-  [ "$count" = "$3" ] || { echo "expected $3 lines with '$2' in $1, but got $count"; exit 1; }
-}
-
 expect_settled() {
-  "$PROGRAM" check scheme "$@" > out
+  expect_exit 0 "$PROGRAM" check scheme "$@"
   expect_count out '^Everyone is up to date.$' 1
-}
-
-expect_waiting() {
-  code=0
-  "$PROGRAM" update scheme "$@" 2> err || code=$?
-  [ "$code" = 1 ] || { echo "expected exit code 1, but got $code" >&2; exit 1; }
 }
 
 # 100 teams of 5 each get their own 1,000 of the 10,900 sheets, at each revision from 0 to 9.
@@ -79,12 +69,13 @@ awk 'BEGIN {
   for (n = 0; n < 1000; n++) print "sheet S" n " 1"
   for (n = 0; n < 1000; n++) print "release S" n " 2\nsplit S" n " into D" n "\nrelease D" n " A"
 }' > waiting
-expect_waiting waiting > new
+expect_exit 1 "$PROGRAM" update scheme waiting
+mv out new
 expect_count new '^transmittal ' 1
 expect_count new '^sheet S[0-9]* 2$' 1000
 expect_count err ' 1  *outdated, latest is 2; waiting for ' 100000
-expect_waiting waiting new > again
-expect_count again . 0
+expect_exit 1 "$PROGRAM" update scheme waiting new
+expect_count out . 0
 expect_count err ' 2  *waiting for ' 100000
 
 # 300 people are listed for 4,000 sheets: a third by one pattern, a third by name, and a third by a
@@ -98,9 +89,7 @@ awk 'BEGIN {
     print " for construction to Person " person
   }
 }' > listed
-code=0
-"$PROGRAM" check scheme listed > out || code=$?
-[ "$code" = 1 ] || { echo "expected exit code 1, but got $code"; exit 1; }
+expect_exit 1 "$PROGRAM" check scheme listed
 expect_count out ' listed, latest is 1$' 1200000
 "$PROGRAM" update scheme listed --date 2026-01-05 > new
 expect_count new '^to ' 300
@@ -148,7 +137,5 @@ awk 'BEGIN {
 }'
 expect_settled year*
 mv year6999 last
-code=0
-"$PROGRAM" check scheme last year* > out 2> err || code=$?
-[ "$code" = 2 ] || { echo "expected exit code 2, but got $code"; exit 1; }
+expect_exit 2 "$PROGRAM" check scheme last year*
 expect_count err 'year2000: .* last,' 1
