@@ -33,6 +33,10 @@ pub fn comma_in(word: Str) -> Text {
   "\"{word}\" has a comma, but only spaces may separate a list"
 }
 
+pub fn unknown_in_recall(name: Str) -> Text {
+  "there's a recall for \"{name}\", but nothing before this transmittal has that recipient"
+}
+
 test "check lists the example's outdated drawings" with scenarios {
   stdout = """
     RECIPIENT       SHEET  HOLDS  STATUS
@@ -60,6 +64,17 @@ test "check lists current drawings only when asked" with scenarios {
     expect run_command("check --all scheme history").stdout
       == "RECIPIENT  SHEET  HOLDS  STATUS\nAnn        S1     2      current\n"
     expect run_command("check --all scheme history").exit_code == 0
+  })
+}
+
+test "drafts that follow a construction revision are ignored" with scenarios {
+  with_tool(() => {
+    write_history(
+      "transmittal T-1 2026-02-02; to Site Office; sheet A-1 2; "
+        + "transmittal T-2 2026-03-02; to SITE   office; sheet a-1 C; release A-1 D"
+    )
+    expect run_command("check scheme history")
+      == CommandResult { stdout: "Everyone is up to date.\n" }
   })
 }
 

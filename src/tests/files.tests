@@ -2,7 +2,7 @@
 import unicode
 import server/scenarios { CommandResult, run_command, write_file }
 import ../fixtures { characters_where, example_history, example_scheme }
-import ../main { refusal, with_tool, write_history }
+import ../main { refusal, unknown_in_recall, update_with, with_tool, write_history }
 
 // All whitespace that isn't a space or a tab.
 const line_breaks = characters_where(c => {
@@ -45,6 +45,21 @@ test "files that were saved on Windows are read" with scenarios {
     expected = run_command("check scheme history")
     write_file("history", concat(["\u{feff}", example_history.replace("\n", "\r\n")]))
     expect run_command("check scheme history") == expected
+  })
+}
+
+test "a scheme and a history with CR LF keep their padded labels and numbers" with scenarios {
+  stdout = "\ntransmittal 2026/100 2026-04-01 Replacements and withdrawals\n"
+    + "to Ann\nsheet A1 P10\nsheet A2 C10\n"
+  with_tool(() => {
+    write_file("scheme", "draft P01..P12\r\nconstruction C01..C12\r\n")
+    write_file(
+      "history",
+      "transmittal 2026/099 2026-02-02\r\nto Ann\r\nsheet A1 P09\r\nsheet A2 C09\r\n"
+        + "transmittal 2026/041 2026-02-03\r\nto Bo\r\nsheet A1 P10\r\n"
+        + "release A2 C10 Ground floor\r\n",
+    )
+    expect update_with("") == CommandResult { stdout }
   })
 }
 
@@ -127,6 +142,15 @@ test "history files in the wrong order are refused" with scenarios {
     expect run_command("update scheme h10.txt h11.txt h2.txt --date 2026-12-01")
       == out_of_order("h2.txt", ahead: "h10.txt")
     expect run_command("update scheme h2.txt h10.txt h11.txt --date 2026-12-01") == CommandResult {}
+  })
+}
+
+test "a refused line is reported before the files' order is" with scenarios {
+  with_tool(() => {
+    write_file("h10.txt", "transmittal T-2 2026-09-01\nto Ann\nrecall *\nrelease S1 2\n")
+    write_file("h2.txt", "transmittal T-1 2026-02-02\nto Ann\nsheet S1 1\n")
+    expect run_command("update scheme h10.txt h2.txt --date 2026-12-01")
+      == refusal("h10.txt:2: {unknown_in_recall("Ann")}")
   })
 }
 

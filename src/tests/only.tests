@@ -144,6 +144,19 @@ test "--only keeps back a notice whose successor isn't chosen, and says so" with
   })
 }
 
+test "two --only runs use the same number unless the first is logged, and that's then refused"
+    with scenarios {
+  with_tool(() => {
+    write_history(
+      "transmittal T-1 2026-02-02; to Ann; sheet A-1 0; sheet S-1 0; release A-1 1; release S-1 1"
+    )
+    write_file("one", update_with("--only A-1").stdout)
+    write_file("two", update_with("--only S-1").stdout)
+    expect run_command("check scheme history one two")
+      == refusal("two:2: transmittal T-2 is logged twice")
+  })
+}
+
 test "a bad pattern after --only is named and refused, even beside a good one" with scenarios {
   (pattern, message) = each(
     ("E-*", "\"E-*\" matches no sheet in the history"),

@@ -70,6 +70,30 @@ test "update says when it sends a recalled revision in place of an earlier one" 
   })
 }
 
+test "there's no warning if a recalled revision goes to someone who holds nothing of its sheet"
+    with scenarios {
+  stdout = """
+
+    transmittal T-4 2026-04-01 Replacements and withdrawals
+    to Ann
+    sheet S2 0
+    notice S1 replaced by S2
+
+    transmittal T-5 2026-04-01 Replacements and withdrawals
+    to Bo
+    sheet S2 0
+
+    """
+  with_tool(() => {
+    write_history(
+      "transmittal T-1 2026-02-02; to Ann; sheet S1 1; split S1 into S2; "
+        + "transmittal T-2 2026-03-02; to Ann; to Bo; sheet S2 0; "
+        + "transmittal T-3 2026-04-01; to Ann; to Bo; recall S2; distribute S2 to Bo"
+    )
+    expect update_with("") == CommandResult { stdout }
+  })
+}
+
 test "the table of what's sent again comes last, covers every recall, and has just what's sent"
     with scenarios {
   kept_back = """

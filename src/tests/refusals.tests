@@ -1,10 +1,6 @@
 // Slips in a line that would give a wrong answer if they were let through.
 import server/scenarios { CommandResult, run_command, write_file }
-import ../main { comma_in, refusal, remark_in, with_tool, write_history }
-
-fn unknown_in_recall(name: Str) -> Text {
-  "there's a recall for \"{name}\", but nothing before this transmittal has that recipient"
-}
+import ../main { comma_in, refusal, remark_in, unknown_in_recall, with_tool, write_history }
 
 test "a remark after the scheme's revisions is refused" with scenarios {
   with_tool(() => {

@@ -1,6 +1,6 @@
 // What the commands do about a split: when it waits, and what's owed after its notice.
 import server/scenarios { CommandResult, run_command, write_file }
-import ../main { with_tool, write_history }
+import ../main { update_with, with_tool, write_history }
 
 // Dee holds a draft of S1, Ann and Cy an earlier construction revision, and Bo its last.
 const split_after_revision = "transmittal T-1 2026-01-05; to Dee; sheet S1 A; "
@@ -45,6 +45,34 @@ test "update sends a split that was waiting, once its last successor is approved
 
       """
     expect run_command("update scheme history sent --date 2026-12-01") == CommandResult { stdout }
+  })
+}
+
+test "successors are followed through later splits, and sent once to whoever lacks them"
+    with scenarios {
+  stdout = """
+
+    transmittal T-3 2026-04-01 Replacements and withdrawals
+    to Ann
+    sheet S4 0
+    sheet S5 0
+    notice S1 replaced by S4, S5
+    notice S2 replaced by S4, S5
+
+    transmittal T-4 2026-04-01 Replacements and withdrawals
+    to Bo
+    sheet S5 0
+    notice S1 replaced by S4, S5
+    notice S2 replaced by S4, S5
+
+    """
+  with_tool(() => {
+    write_history(
+      "transmittal T-1 2026-02-02; to Ann; to Bo; sheet S1 1; sheet S2 1; "
+        + "transmittal T-2 2026-02-03; to Bo; sheet S4 0; split S1 into S3 S4; "
+        + "split S2 into S4 S5; split S3 into S5 S6; withdraw S6; release S5 0"
+    )
+    expect update_with("") == CommandResult { stdout }
   })
 }
 
@@ -228,6 +256,24 @@ test "a draft that's logged with a construction drawing's notice doesn't replace
         + "transmittal T2 2026-01-06; to Acme; {contents}"
     )
     expect_wait_for_construction("history")
+  })
+}
+
+test "of two who get the same draft and notice, only the one who built from the sheet waits"
+    with scenarios {
+  stdout = """
+    RECIPIENT  SHEET  HOLDS  STATUS
+    Ann        A-2    B      waiting for A-2 (still a draft)
+    Bo         A-2    B      current
+
+    """
+  with_tool(() => {
+    write_history(
+      "transmittal T-1 2026-02-02; to Ann; sheet A-1 2; "
+        + "transmittal T-2 2026-02-03; to Bo; sheet A-1 A; split A-1 into A-2; "
+        + "transmittal T-3 2026-03-02; to Ann; to Bo; sheet A-2 B; notice A-1"
+    )
+    expect run_command("check scheme history --all") == CommandResult { exit_code: 1, stdout }
   })
 }
 
