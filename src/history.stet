@@ -1,10 +1,11 @@
-// Replays the drafting room's records a line at a time. README.md describes their format.
+// Replays the drafting room's records a line at a time, to find what everyone holds.
 import time
 import ./distribution { DistributionList, Lists, listed_for }
 import ./holdings { Holdings }
 import ./lines { Mistake }
 import ./names { Names }
 import ./patterns { Beginnings, Pattern }
+import ./records { Keyword, Record }
 import ./register { Refusal, Register, SheetId }
 import ./revisions { Revision, Stage }
 import ./scheme { Scheme }
@@ -41,20 +42,6 @@ type OpenTransmittal {
 // A recipient who first appears in the open transmittal, on this line.
 data Newcomer { name: Text, line_number: Int }
 
-table Keyword | form: Str {
-  transmittal | "transmittal NUMBER DATE [TITLE]"
-  to          | "to RECIPIENT"
-  sheet       | "sheet SHEET REVISION [TITLE]"
-  notice      | "notice SHEET [REASON]"
-  recall      | "recall PATTERN..."
-  release     | "release SHEET REVISION [TITLE]"
-  split       | "split SHEET into SHEET..."
-  withdraw    | "withdraw SHEET"
-  distribute  | "distribute PATTERN... [for construction] to RECIPIENT"
-}
-
-fn Keyword.wrong_form(self) -> Mistake { Mistake { message: "expected {@form}" } }
-
 pub fn History.new(take scheme: Scheme) -> History { History { scheme } }
 
 // Every record names a sheet or a recipient, once its transmittal has ended.
@@ -90,16 +77,10 @@ pub fn History.replay(edit self, words: [Str], line_number: Int) {
     }
   }
 
-  first = words.first() else return
-  keyword = Keyword.from_name(first) else {
-    keywords = Keyword.all.map(known => known.name).join(", ")
-    fail Mistake { message: "expected one of {keywords}, but found {first}" }
-  }
-
-  if keyword is not (:to | :sheet | :notice | :recall) { @end_transmittal() }
-  @apply(keyword, words[1..], line_number) catch Refusal(refusal) {
-    fail Mistake { message: @explain(refusal) }
-  }
+  keyword = records.keyword_of(words.first() else return)
+  if not keyword.continues_transmittal() { @end_transmittal() }
+  record = records.read(keyword, words[1..], @scheme)
+  @apply(record, line_number) catch Refusal(refusal) { fail Mistake { message: @explain(refusal) } }
 }
 
 // Call this at the end of each file too.
@@ -119,34 +100,26 @@ pub fn History.end_transmittal(edit self) {
   }
 }
 
-fn History.apply(edit self, keyword: Keyword, rest: [Str], line_number: Int) {
-  match (keyword, rest) {
-    (:transmittal, [number, date, ..]) => @begin_transmittal(number, date)
-    (:to, [_, ..]) => @add_recipient(rest.join(" "), line_number)
-    (:sheet | :release, [_, _, title]) if @scheme.revision(title) is not none => fail Mistake {
-      message: "\"{rest.join(" ")}\" has the revision {title} as its title, "
-        + "but a sheet's name can't have a space",
-    }
-    (:sheet, [name, label, ..]) => @send_sheet(name, label)
-    (:notice, [name, ..]) => @send_notice(name)
-    (:recall, [_, ..]) => for word in rest { @recall(@read_pattern(word)) }
-    (:release, [name, label, ..]) => _ = @release(name, label)
-    (:split, [name, "into", _, ..]) => @retire(name, rest[2..])
-    (:withdraw, [name]) => @retire(name, [])
-    (:distribute, _) => @distribute(rest)
-    else => fail keyword.wrong_form()
+fn History.apply(edit self, record: Record, line_number: Int) {
+  match record {
+    :transmittal(number, date) => @begin_transmittal(number, date)
+    :to(recipient) => @add_recipient(recipient, line_number)
+    :sheet(name, label) => @send_sheet(name, label)
+    :notice(name) => @send_notice(name)
+    :recall(words) => for word in words { @recall(@read_pattern(word)) }
+    :release(name, label) => _ = @release(name, label)
+    :retire(name, successors) => @retire(name, successors)
+    :distribute(words, due_from, recipient) => @distribute(words, due_from, recipient)
   }
 }
 
-fn History.begin_transmittal(edit self, number: Str, date: Str) {
-  dated = time.Date.parse(date)
-    else fail Mistake { message: "expected a date as YYYY-MM-DD, but found {date}" }
+fn History.begin_transmittal(edit self, number: Str, date: time.Date) {
   if @transmittals.find(number) is not none {
     fail Mistake { message: "transmittal {number} is logged twice" }
   }
 
   @transmittals.find_or_add(number)
-  @dates.push(dated)
+  @dates.push(date)
   @open = OpenTransmittal { number }
 }
 
@@ -311,32 +284,15 @@ fn History.recall(edit self, pattern: Pattern) {
   }
 }
 
-fn History.distribute(edit self, rest: [Str]) {
-  end = rest.find_where(word => word == "to" or word == "for")
-    else fail Keyword.distribute.wrong_form()
-
-  // At the end, "for construction" would become part of the name of someone who doesn't exist.
-  if " {names.visible_part(rest[end..].join(" "))}".ends_with(" for construction") {
-    fail Mistake {
-      message: "\"{rest.join(" ")}\" ends with \"for construction\", "
-        + "but those words belong before \"to\"",
-    }
-  }
-
-  (stage, name) = match rest[end..] {
-    ["to", _, ..] if end > 0 => (Stage.draft, rest[end + 1..])
-    ["for", "construction", "to", _, ..] if end > 0 => (Stage.construction, rest[end + 3..])
-    else => fail Keyword.distribute.wrong_form()
-  }
-
-  recipient = @find_or_add_recipient(name.join(" "))
-  for word in rest[..end] {
+fn History.distribute(edit self, words: [Str], due_from: Stage, name: Str) {
+  recipient = @find_or_add_recipient(name)
+  for word in words {
     pattern = @read_pattern(word)
     if pattern.beginning is none and pattern.sheets.any(sheet => @register.is_retired(sheet)) {
       fail Mistake { message: "{word} has already been split or withdrawn" }
     }
 
-    @lists.get_or_insert(recipient, DistributionList.new()).set(pattern, stage)
+    @lists.get_or_insert(recipient, DistributionList.new()).set(pattern, due_from)
   }
 }
 
