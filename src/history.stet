@@ -3,7 +3,7 @@ import time
 import ./distribution { DistributionList, Lists, listed_for }
 import ./holdings { Holdings }
 import ./lines { Mistake }
-import ./names { Names }
+import ./names { Found, Names }
 import ./patterns { Beginnings, Pattern }
 import ./records { Keyword, Record }
 import ./register { Refusal, Register, SheetId }
@@ -114,11 +114,10 @@ fn History.apply(edit self, record: Record, line_number: Int) {
 }
 
 fn History.begin_transmittal(edit self, number: Str, date: time.Date) {
-  if @transmittals.find(number) is not none {
+  if not @transmittals.find_or_add(number).is_new {
     fail Mistake { message: "transmittal {number} is logged twice" }
   }
 
-  @transmittals.find_or_add(number)
   @dates.push(date)
   @open = OpenTransmittal { number }
 }
@@ -142,17 +141,16 @@ fn History.add_recipient(edit self, name: Str, line_number: Int) {
     fail Mistake { message: "recipients have to come before a transmittal's recalls" }
   }
 
-  known_count = @recipients.spellings.size
   recipient = @find_or_add_recipient(name)
   if edit @open is some(addressed) {
-    addressed.recipients.add(recipient)
-    if recipient == known_count and addressed.first_newcomer is none {
+    addressed.recipients.add(recipient.number)
+    if recipient.is_new and addressed.first_newcomer is none {
       addressed.first_newcomer = Newcomer { name, line_number }
     }
   }
 }
 
-fn History.find_or_add_recipient(edit self, name: Str) -> Size {
+fn History.find_or_add_recipient(edit self, name: Str) -> Found {
   recipient = @recipients.find_or_add(name)
   @holdings.grow_to(@recipients.spellings.size, Holdings.new())
   recipient
@@ -285,7 +283,7 @@ fn History.recall(edit self, pattern: Pattern) {
 }
 
 fn History.distribute(edit self, words: [Str], due_from: Stage, name: Str) {
-  recipient = @find_or_add_recipient(name)
+  recipient = @find_or_add_recipient(name).number
   for word in words {
     pattern = @read_pattern(word)
     if pattern.beginning is none and pattern.sheets.any(sheet => @register.is_retired(sheet)) {
@@ -374,11 +372,10 @@ fn History.retire(edit self, name: Str, successor_names: [Str]) {
 
 fn History.find_or_add_sheet(edit self, name: Str) -> SheetId {
   lines.check_sheet_name(name)
-  known_count = @sheets.spellings.size
-  number = @sheets.find_or_add(name)
-  sheet = SheetId(number)
-  if number == known_count {
-    beginnings = @beginnings.add_sheet(sheet, @sheets.key(number))
+  found = @sheets.find_or_add(name)
+  sheet = SheetId(found.number)
+  if found.is_new {
+    beginnings = @beginnings.add_sheet(sheet, @sheets.key(found.number))
     for _, edit list in @lists { list.add_sheet(sheet, beginnings) }
   }
 

@@ -5,14 +5,17 @@ import unicode
 // count. Each is shown as it was first spelled.
 pub type Names { numbers: Map<Text, Size> = Map(), pub readonly spellings: List<Text> = [] }
 
+pub data Found { number: Size, is_new: Bool }
+
 pub fn Names.new() -> Names { Names {} }
 
 pub fn Names.find(self, name: Str) -> Size? { @numbers.get(key_of(name)) }
 
-pub fn Names.find_or_add(edit self, name: Str) -> ignorable Size {
+pub fn Names.find_or_add(edit self, name: Str) -> ignorable Found {
   number = @numbers.get_or_insert(key_of(name), @spellings.size)
-  if number == @spellings.size { @spellings.push(name) }
-  number
+  is_new = number == @spellings.size
+  if is_new { @spellings.push(name) }
+  Found { number, is_new }
 }
 
 pub fn Names.key(self, number: Size) -> Str { @numbers.key_at(number) }

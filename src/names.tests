@@ -2,7 +2,8 @@ import ./fixtures { characters_where, hyphens }
 
 test "a name keeps its number and its first spelling" {
   var names = Names.new()
-  expect ["Émile", "Acme", "éMILE"].map(name => names.find_or_add(name)) == [0, 1, 0]
+  found = ["Émile", "Acme", "éMILE"].map(name => names.find_or_add(name))
+  expect found.map(name => (name.number, name.is_new)) == [(0, true), (1, true), (0, false)]
   expect names.spellings == ["Émile", "Acme"]
   expect names.find("ACME") == 1 and names.find("Emile") is none
 }

@@ -17,7 +17,7 @@ fn expect_matches(word: Str, expected: [SheetId]) {
     var sheets = Names.new(), beginnings = Beginnings.new()
     for at, name in sheet_names {
       if at == first_use { _ = beginnings.pattern(beginning, sheets) }
-      number = sheets.find_or_add(name)
+      number = sheets.find_or_add(name).number
       beginnings.add_sheet(SheetId(number), sheets.key(number))
     }
 
