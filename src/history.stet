@@ -4,6 +4,7 @@ import ./distribution { DistributionList, Lists, listed_for }
 import ./holdings { Holdings }
 import ./lines { Mistake }
 import ./names { Found, Names }
+import ./open_transmittal { Content, OpenTransmittal }
 import ./patterns { Beginnings, Pattern }
 import ./records { Keyword, Record }
 import ./register { Refusal, Register, SheetId }
@@ -28,19 +29,6 @@ pub type History {
   // Sending a revision to anyone makes every earlier one outdated for everyone.
   claim every holdings in @holdings { holdings.are_released(@register) }
   claim every _, revision in @register.latest { @scheme.place(revision) is not none }
-
-// The transmittal whose lines are being read.
-type OpenTransmittal {
-  number: Text,
-  recipients: Set<Size> = Set(),
-  listed: Set<SheetId> = Set(),
-  has_sheet: Bool = false,
-  has_recall: Bool = false,
-  first_newcomer: Newcomer? = none,
-}
-
-// A recipient who first appears in the open transmittal, on this line.
-data Newcomer { name: Text, line_number: Int }
 
 pub fn History.new(take scheme: Scheme) -> History { History { scheme } }
 
@@ -85,19 +73,7 @@ pub fn History.replay(edit self, words: [Str], line_number: Int) {
 
 // Call this at the end of each file too.
 pub fn History.end_transmittal(edit self) {
-  ended = @open.take() else return
-  if ended.listed.is_empty() and not ended.has_recall {
-    fail Mistake { message: "transmittal {ended.number} ends with no sheets or notices" }
-  }
-
-  // The name is likely to be mistyped, and whoever was meant would go on being sent drawings.
-  if ended.has_recall and not ended.has_sheet and ended.first_newcomer is some(newcomer) {
-    fail Mistake {
-      message: "there's a recall for \"{newcomer.name}\", "
-        + "but nothing before this transmittal has that recipient",
-      earlier_line: newcomer.line_number,
-    }
-  }
+  if @open.take() is some(ended) { ended.check_complete() }
 }
 
 fn History.apply(edit self, record: Record, line_number: Int) {
@@ -119,7 +95,7 @@ fn History.begin_transmittal(edit self, number: Str, date: time.Date) {
   }
 
   @dates.push(date)
-  @open = OpenTransmittal { number }
+  @open = OpenTransmittal.new(number)
 }
 
 fn History.add_recipient(edit self, name: Str, line_number: Int) {
@@ -130,24 +106,9 @@ fn History.add_recipient(edit self, name: Str, line_number: Int) {
     }
   }
 
-  open = @open else fail outside_transmittal()
-
-  // This is what a transmittal that has lost its header looks like.
-  if not open.listed.is_empty() {
-    fail Mistake { message: "recipients have to come before a transmittal's sheets and notices" }
-  }
-
-  if open.has_recall {
-    fail Mistake { message: "recipients have to come before a transmittal's recalls" }
-  }
-
   recipient = @find_or_add_recipient(name)
-  if edit @open is some(addressed) {
-    addressed.recipients.add(recipient.number)
-    if recipient.is_new and addressed.first_newcomer is none {
-      addressed.first_newcomer = Newcomer { name, line_number }
-    }
-  }
+  edit open = @open else fail outside_transmittal()
+  open.address(recipient, name, line_number)
 }
 
 fn History.find_or_add_recipient(edit self, name: Str) -> Found {
@@ -177,8 +138,7 @@ fn History.send_sheet(edit self, name: Str, label: Str) {
   }
 
   (sheet, revision) = @release(name, label)
-  recipients = @enclose(sheet)
-  if edit @open is some(open) { open.has_sheet = true }
+  recipients = @enclose(:sheet(sheet))
   for at, recipient in recipients {
     invariant every other, before in old @holdings {
       if recipients[..at].has(other) {
@@ -214,7 +174,7 @@ fn History.send_notice(edit self, name: Str) {
   }
 
   replacements = @register.replacements(sheet)
-  recipients = @enclose(sheet)
+  recipients = @enclose(:notice(sheet))
   for at, recipient in recipients {
     invariant every other, before in old @holdings {
       if recipients[..at].has(other) {
@@ -255,8 +215,7 @@ fn History.recall(edit self, pattern: Pattern) {
     }
   }
 
-  recipients = @addressees()
-  if edit @open is some(open) { open.has_recall = true }
+  recipients = @enclose(:recall)
   for at, recipient in recipients {
     invariant every other, before in old @holdings {
       if recipients[..at].has(other) {
@@ -299,31 +258,20 @@ fn History.read_pattern(edit self, word: Str) -> Pattern {
   @beginnings.pattern(beginning, @sheets)
 }
 
-// Who the open transmittal's contents go to.
-fn History.addressees(self) -> List<Size> {
-  claim if succeeds {
-    result.all_distinct(recipient => recipient)
-      and every recipient: Size { result.has(recipient) == @is_addressed(recipient) }
-  }
-
-  open = @open else fail outside_transmittal()
-  if open.recipients.is_empty() {
-    fail Mistake { message: "transmittal {open.number} has no recipients" }
-  }
-
-  open.recipients.keys()
-}
-
-// Lists the sheet in the open transmittal, and returns who it goes to.
-fn History.enclose(edit self, sheet: SheetId) -> List<Size> {
+// Adds to the open transmittal's contents, and returns who they go to.
+fn History.enclose(edit self, content: Content) -> List<Size> {
   claim if succeeds {
     result.all_distinct(recipient => recipient)
       and every recipient: Size { result.has(recipient) == (old self).is_addressed(recipient) }
   }
 
-  recipients = @addressees()
-  if edit @open is some(open) and open.listed.add(sheet) { return recipients }
-  fail Mistake { message: "{@sheet_name(sheet)} is listed twice in one transmittal" }
+  claim every recipient: Size {
+    @is_addressed(recipient) == (old self).is_addressed(recipient)
+  }
+
+  edit open = @open else fail outside_transmittal()
+  open.enclose(content, @sheets)
+  open.recipients.keys()
 }
 
 fn History.release(edit self, name: Str, label: Str) -> (SheetId, Revision) {
