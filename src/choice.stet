@@ -2,7 +2,7 @@
 import unicode
 import ./lines { Mistake }
 import ./names { Names }
-import ./patterns
+import ./patterns { Matcher }
 import ./register { SheetId }
 
 pub type Chosen = all | only(Set<SheetId>)
@@ -22,13 +22,23 @@ pub fn by_patterns(arguments: [Text], sheets: Names) -> Chosen {
   claim if arguments.is_empty() { succeeds and result is :all }
 
   if arguments.is_empty() { return :all }
-  var chosen = Set<SheetId>()
-  for argument in arguments { chosen.extend(matching(argument, sheets)) }
+  var chosen = Set<SheetId>(), matcher = Matcher.new()
+  for argument in arguments {
+    word = only_word(argument)
+
+    // A pattern has to match something, or a typing slip would look like nothing to send.
+    matched = matcher.pattern(word, sheets)?.sheets else []
+    if matched.is_empty() {
+      fail Mistake { message: "\"{word}\" matches no sheet in the history" }
+    }
+
+    chosen.extend(matched)
+  }
+
   :only(chosen)
 }
 
-// A pattern has to match something, or a typing slip would look like nothing to send.
-fn matching(argument: Str, sheets: Names) -> List<SheetId> {
+fn only_word(argument: Str) -> Str {
   word = match unicode.words(argument) {
     [] => fail Mistake { message: "\"{argument}\" is empty" }
     [word] => word
@@ -41,17 +51,5 @@ fn matching(argument: Str, sheets: Names) -> List<SheetId> {
     fail Mistake { message: "\"{word}\" has a control character" }
   }
 
-  numbers: List<Size> = if patterns.beginning_of(word) is some(beginning) {
-    sheets.beginning_with(beginning)
-  } else if sheets.find(word) is some(number) {
-    [number]
-  } else {
-    []
-  }
-
-  if numbers.is_empty() {
-    fail Mistake { message: "\"{word}\" matches no sheet in the history" }
-  }
-
-  numbers.map(number => SheetId(number))
+  word
 }

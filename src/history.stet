@@ -5,7 +5,7 @@ import ./holdings { Holdings }
 import ./lines { Mistake }
 import ./names { Found, Names }
 import ./open_transmittal { Content, OpenTransmittal }
-import ./patterns { Beginnings, Pattern }
+import ./patterns { Matcher, Pattern }
 import ./records { Keyword, Record }
 import ./register { Refusal, Register, SheetId }
 import ./revisions { Revision, Stage }
@@ -20,7 +20,7 @@ pub type History {
   pub readonly recipients: Names = Names.new(),
   pub readonly holdings: List<Holdings> = [],  // One for each of `recipients`.
   pub readonly lists: Lists = Map(),
-  beginnings: Beginnings = Beginnings.new(),
+  matcher: Matcher = Matcher.new(),
   open: OpenTransmittal? = none,
 }
   // Whatever is logged, nobody stops being due the successors of a drawing that they were sent, and
@@ -254,8 +254,7 @@ fn History.distribute(edit self, words: [Str], due_from: Stage, name: Str) {
 }
 
 fn History.read_pattern(edit self, word: Str) -> Pattern {
-  beginning = patterns.beginning_of(word) else return Pattern { sheets: [@known_sheet(word)] }
-  @beginnings.pattern(beginning, @sheets)
+  @matcher.pattern(word, @sheets) else fail unknown_sheet(word)
 }
 
 // Adds to the open transmittal's contents, and returns who they go to.
@@ -323,16 +322,15 @@ fn History.find_or_add_sheet(edit self, name: Str) -> SheetId {
   found = @sheets.find_or_add(name)
   sheet = SheetId(found.number)
   if found.is_new {
-    beginnings = @beginnings.add_sheet(sheet, @sheets.key(found.number))
+    beginnings = @matcher.add_sheet(sheet, @sheets.key(found.number))
     for _, edit list in @lists { list.add_sheet(sheet, beginnings) }
   }
 
   sheet
 }
 
-// A mistyped name has to be refused, or the sheet that was meant would stay in use.
 fn History.known_sheet(self, name: Str) -> SheetId {
-  SheetId(@sheets.find(name) else fail Mistake { message: "no earlier line has the sheet {name}" })
+  SheetId(@sheets.find(name) else fail unknown_sheet(name))
 }
 
 fn History.explain(self, refusal: Refusal) -> Text {
@@ -343,3 +341,8 @@ fn History.explain(self, refusal: Refusal) -> Text {
 }
 
 fn outside_transmittal() -> Mistake { Mistake { message: "this line isn't in a transmittal" } }
+
+// A mistyped name has to be refused, or the sheet that was meant would stay in use.
+fn unknown_sheet(name: Str) -> Mistake {
+  Mistake { message: "no earlier line has the sheet {name}" }
+}

@@ -8,24 +8,14 @@ pub data Pattern {
   sheets: List<SheetId>,    // The sheets that it matches so far.
 }
 
-// Returns the key of what comes before the pattern's *, or none if the pattern is a sheet's name.
-pub fn beginning_of(word: Str) -> Text? {
-  lines.check_listed(word)
-  visible = names.visible_part(word)
-  (beginning, some(rest)) = visible.cut('*') else return none
-  if not rest.is_empty() {
-    fail Mistake { message: "\"{word}\" has a * that isn't at its end" }
-  }
+// Keeps the sheets for each beginning that's been used, so that many lines can share one search.
+pub type Matcher { matches: Map<Text, List<SheetId>> = Map() }
 
-  names.key_of(beginning)
-}
+pub fn Matcher.new() -> Matcher { Matcher {} }
 
-// The sheets for each beginning that's been used, so that many lines can share one search.
-pub type Beginnings { matches: Map<Text, List<SheetId>> = Map() }
-
-pub fn Beginnings.new() -> Beginnings { Beginnings {} }
-
-pub fn Beginnings.pattern(edit self, beginning: Str, sheets: Names) -> Pattern {
+// Returns none if the word has no *, and isn't the name of any of these sheets.
+pub fn Matcher.pattern(edit self, word: Str, sheets: Names) -> Pattern? {
+  beginning = beginning_of(word) else return Pattern { sheets: [SheetId(try sheets.find(word))] }
   matched = @matches.get_or_insert_by(beginning, () => {
     sheets.beginning_with(beginning).map(number => SheetId(number))
   })
@@ -34,7 +24,7 @@ pub fn Beginnings.pattern(edit self, beginning: Str, sheets: Names) -> Pattern {
 }
 
 // Call this when a sheet is first named. Returns the beginnings that match it.
-pub fn Beginnings.add_sheet(edit self, sheet: SheetId, key: Str) -> ignorable List<Text> {
+pub fn Matcher.add_sheet(edit self, sheet: SheetId, key: Str) -> ignorable List<Text> {
   var found = List<Text>()
   for beginning, edit matched in @matches {
     if key.starts_with(beginning) {
@@ -44,4 +34,16 @@ pub fn Beginnings.add_sheet(edit self, sheet: SheetId, key: Str) -> ignorable Li
   }
 
   found
+}
+
+// Returns the key of what comes before the pattern's *, or none if the pattern is a sheet's name.
+fn beginning_of(word: Str) -> Text? {
+  lines.check_listed(word)
+  visible = names.visible_part(word)
+  (beginning, some(rest)) = visible.cut('*') else return none
+  if not rest.is_empty() {
+    fail Mistake { message: "\"{word}\" has a * that isn't at its end" }
+  }
+
+  names.key_of(beginning)
 }

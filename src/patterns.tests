@@ -11,17 +11,16 @@ const sheet_names = [
 ]
 
 // Expects the same matches wherever the pattern is first used among the sheets.
-fn expect_matches(word: Str, expected: [SheetId]) {
-  beginning = beginning_of(word) else panic("the pattern has a *")
+fn expect_matches(word: Str, expected: List<SheetId>) {
   for first_use in 0..=sheet_names.size {
-    var sheets = Names.new(), beginnings = Beginnings.new()
+    var sheets = Names.new(), matcher = Matcher.new()
     for at, name in sheet_names {
-      if at == first_use { _ = beginnings.pattern(beginning, sheets) }
+      if at == first_use { _ = matcher.pattern(word, sheets) }
       number = sheets.find_or_add(name).number
-      beginnings.add_sheet(SheetId(number), sheets.key(number))
+      matcher.add_sheet(SheetId(number), sheets.key(number))
     }
 
-    expect beginnings.pattern(beginning, sheets).sheets == expected
+    expect matcher.pattern(word, sheets)?.sheets == expected
   }
 }
 
@@ -33,6 +32,13 @@ test "a beginning matches as names do, both earlier sheets and later ones" {
   expect_matches("E*", [6])
   expect_matches("ος*", [8])
   expect_matches("A-100*", [])
+}
+
+test "a pattern with no * matches just the sheet of that name, and has to be one" {
+  var sheets = Names.new(), matcher = Matcher.new()
+  for name in sheet_names { sheets.find_or_add(name) }
+  expect matcher.pattern("a-1", sheets) == Pattern { sheets: [0] }
+  expect matcher.pattern("A", sheets) is none
 }
 
 expect beginning_of("A-1") is none
