@@ -25,7 +25,7 @@ pub type History {
 }
   // Whatever is logged, nobody stops being due the successors of a drawing that they were sent, and
   // a construction drawing's are due for construction. Only a recall ends that.
-  claim every holdings in @holdings { holdings.forget_nothing(@register) }
+  claim every holdings in @holdings { holdings.are_due_every_replacement(@register) }
   // Sending a revision to anyone makes every earlier one outdated for everyone.
   claim every holdings in @holdings { holdings.are_released(@register) }
   claim every _, revision in @register.latest { @scheme.place(revision) is not none }
@@ -52,7 +52,7 @@ pub fn History.replay(edit self, words: [Str], line_number: Int) {
   // Only a recall changes the record of what was recalled.
   claim if succeeds and words.size > 0 and Keyword.from_name(words[0]) is not some(:recall) {
     (old @holdings).size <= @holdings.size and every recipient, before in old @holdings {
-      @holdings[recipient].recalls == before.recalls
+      @holdings[recipient].ever_recalled == before.ever_recalled
     }
   }
 
@@ -306,7 +306,7 @@ fn History.retire(edit self, name: Str, successor_names: [Str]) {
     invariant @sheets.find(name) == Int(sheet) and successors.size == at
     invariant every done, id in successors.keys() { @sheets.find(successor_names[done]) == Int(id) }
 
-    lines.check_listed(successor)
+    lines.check_no_remark_or_comma(successor)
     if not successors.add(@find_or_add_sheet(successor)) {
       fail Mistake { message: "{successor} is listed twice in one split" }
     }

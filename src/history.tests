@@ -2,13 +2,13 @@ import tasks
 import ./fixtures { example_history, history_of }
 import ./report
 
-// Lists what each recipient holds, as in "Ann: S1 A, S2 promised".
+// Lists what each recipient holds, as in "Ann: S1 A, S2 owed".
 fn held_after(text: Str) -> List<Text> {
   history = history_of(text)
   List.filled_by(history.holdings.size, recipient => {
     sheets = history.holdings[recipient].sheets.map((sheet, holding) => match holding.drawing {
       some(revision) => "{history.sheet_name(sheet)} {history.scheme.label(revision)}"
-      none => "{history.sheet_name(sheet)} promised"
+      none => "{history.sheet_name(sheet)} owed"
     })
 
     "{history.recipients.spellings[recipient]}: {sheets.sorted().join(", ")}"
@@ -49,7 +49,7 @@ test "a release, a split and a withdrawal tell nobody" {
 test "a notice reaches only its transmittal's recipients" {
   notice = "transmittal T2 2026-04-01; to Bo; notice S1 was split; sheet S3 A"
   expect held_after("{issued}; split S1 into S3 S4; {notice}")
-    == ["Ann Lee: S1 A, S2 B", "Bo: S2 B, S3 A, S4 promised"]
+    == ["Ann Lee: S1 A, S2 B", "Bo: S2 B, S3 A, S4 owed"]
 }
 
 const second = "transmittal T2 2026-04-01; to Bo"
@@ -64,7 +64,7 @@ test "a recall takes the matching sheets from just its transmittal's recipients"
 test "a recall takes a sheet that's split, withdrawn or only owed" {
   retired = "{issued}; split S1 into S3 S4; withdraw S2; {second}"
   expect held_after("{retired}; recall S1 S2")[1] == "Bo: "
-  expect held_after("{retired}; notice S1; recall S1 S3")[1] == "Bo: S2 B, S4 promised"
+  expect held_after("{retired}; notice S1; recall S1 S3")[1] == "Bo: S2 B, S4 owed"
 }
 
 test "a transmittal may both recall and send a sheet, and its lines take effect in order" {

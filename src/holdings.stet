@@ -2,7 +2,7 @@
 import ./register { Register, SheetId }
 import ./revisions { Revision, Stage }
 
-// What a recipient has of one sheet. With no drawing, the sheet is only promised: a notice has
+// What a recipient has of one sheet. With no drawing, the sheet is only owed: a notice has
 // named it as a replacement, but it hasn't been sent.
 pub data Holding {
   drawing: Revision? = none,
@@ -19,23 +19,24 @@ pub type Holdings {
   // These had `replaces_construction` until their own notices came.
   pub readonly once_favored: Set<SheetId> = Set(),
   // The latest revision that a recall has taken of each sheet. Packets never have an earlier one.
-  pub readonly recalled: Map<SheetId, Revision> = Map(),
+  pub readonly latest_recalled: Map<SheetId, Revision> = Map(),
+  // Only the claims use these, to speak of every drawing that was sent and every one taken back.
   pub readonly ever_sent: ProofOnly<List<(SheetId, Revision)>> = proof_only([]),
-  pub readonly recalls: ProofOnly<List<Recall>> = proof_only([]),
+  pub readonly ever_recalled: ProofOnly<List<Recall>> = proof_only([]),
 }
   // They're never thought to have a drawing that they weren't sent.
   claim every sheet, holding in @sheets {
     if holding.drawing is some(revision) { @ever_sent.has((sheet, revision)) }
   }
 
-  // `recalled` has only drawings that a recall took, and no recall took a later one.
-  claim every sheet, revision in @recalled {
+  // `latest_recalled` has only drawings that a recall took, and no recall took a later one.
+  claim every sheet, revision in @latest_recalled {
     @was_recalled(sheet, revision) and @ever_sent.has((sheet, revision))
   }
 
-  claim every recall in @recalls {
+  claim every recall in @ever_recalled {
     if recall.drawing is some(taken) {
-      @recalled.get(recall.sheet) is some(latest) and not taken.is_later_than(latest)
+      @latest_recalled.get(recall.sheet) is some(latest) and not taken.is_later_than(latest)
     }
   }
 
@@ -63,7 +64,7 @@ pub spec fn Holdings.is_favored(self, sheet: SheetId) -> Bool {
   @of(sheet).replaces_construction or @once_favored.has(sheet)
 }
 
-// Whether they hold or are promised `next`, or a sheet that it will replace. For the construction
+// Whether they hold or are owed `next`, or a sheet that it will replace. For the construction
 // stage, that has to be a holding that no draft can replace.
 pub spec fn Holdings.lead_to(self, register: Register, next: SheetId, stage: Stage) -> Bool {
   any sheet, holding in @sheets {
@@ -74,19 +75,19 @@ pub spec fn Holdings.lead_to(self, register: Register, next: SheetId, stage: Sta
 // Whether, since the drawing at this place in `ever_sent`, a recall has taken `next` from them, or
 // a sheet that it replaces.
 pub spec fn Holdings.is_recalled_since(self, register: Register, at: Int, next: SheetId) -> Bool {
-  any recall in @recalls {
+  any recall in @ever_recalled {
     at < recall.sent_before and register.is_replacement(recall.sheet, next)
   }
 }
 
 // Whether any recall took this drawing from them.
 pub spec fn Holdings.was_recalled(self, sheet: SheetId, revision: Revision) -> Bool {
-  any recall in @recalls { recall.sheet == sheet and recall.drawing == revision }
+  any recall in @ever_recalled { recall.sheet == sheet and recall.drawing == revision }
 }
 
 // Whether they have, or are still due, every replacement of every drawing that they were ever sent,
 // apart from what's been recalled since.
-pub spec fn Holdings.forget_nothing(self, register: Register) -> Bool {
+pub spec fn Holdings.are_due_every_replacement(self, register: Register) -> Bool {
   every at, sent in @ever_sent {
     every next: SheetId {
       if register.is_replacement(sent.0, next) {
@@ -113,19 +114,19 @@ pub spec fn Holdings.gave_up(self, sheet: SheetId, before: Holdings) -> Bool {
 }
 
 // Whether nothing is left of these sheets, and every other is held, owed and favored as before.
-pub spec fn Holdings.lost_just(self, recalled: [SheetId], before: Holdings) -> Bool {
+pub spec fn Holdings.lost_just(self, matched: [SheetId], before: Holdings) -> Bool {
   every sheet: SheetId {
-    @sheets.get(sheet) == (if recalled.has(sheet) { none } else { before.sheets.get(sheet) })
-      and @once_favored.has(sheet) == (before.once_favored.has(sheet) and not recalled.has(sheet))
+    @sheets.get(sheet) == (if matched.has(sheet) { none } else { before.sheets.get(sheet) })
+      and @once_favored.has(sheet) == (before.once_favored.has(sheet) and not matched.has(sheet))
   }
 }
 
 // Whether just the drawings that they held of these sheets have been added to what was recalled.
-pub spec fn Holdings.noted_just(self, recalled: [SheetId], before: Holdings) -> Bool {
+pub spec fn Holdings.noted_just(self, matched: [SheetId], before: Holdings) -> Bool {
   every sheet: SheetId, revision: Revision {
     @was_recalled(sheet, revision)
       == (before.was_recalled(sheet, revision)
-        or (recalled.has(sheet) and before.of(sheet).drawing == revision))
+        or (matched.has(sheet) and before.of(sheet).drawing == revision))
   }
 }
 
@@ -155,7 +156,7 @@ pub fn Holdings.receive(edit self, sheet: SheetId, revision: Revision) {
   claim identical(@once_favored, old @once_favored)
   claim @ever_sent == old @ever_sent + [(sheet, revision)]
   claim every register: Register {
-    if (old self).forget_nothing(register) { @forget_nothing(register) }
+    if (old self).are_due_every_replacement(register) { @are_due_every_replacement(register) }
   }
 
   @ever_sent = proof_only(@ever_sent + [(sheet, revision)])
@@ -166,7 +167,7 @@ pub fn Holdings.receive(edit self, sheet: SheetId, revision: Revision) {
 // Takes a retired sheet out of their hands. They're still owed any replacement that they don't
 // have, so a notice that was sent with only some of a split's successors doesn't lose the rest.
 pub fn Holdings.receive_notice(edit self, sheet: SheetId, replacements: Set<SheetId>) {
-  // Every replacement is then held or promised, and no other drawing is lost or changed.
+  // Every replacement is then held or owed, and no other drawing is lost or changed.
   claim replacements.has(sheet) or not @sheets.has(sheet)
   claim if (old @sheets).has(sheet) {
     every next in replacements { @sheets.has(next) }
@@ -199,10 +200,10 @@ pub fn Holdings.receive_notice(edit self, sheet: SheetId, replacements: Set<Shee
 
   claim @ever_sent == old @ever_sent
   claim every register: Register {
-    if (old self).forget_nothing(register) and every next: SheetId {
+    if (old self).are_due_every_replacement(register) and every next: SheetId {
       replacements.has(next) == register.is_replacement(sheet, next)
     } {
-      @forget_nothing(register)
+      @are_due_every_replacement(register)
     }
   } by {
     prove every next in replacements { register.is_replacement(next, next) } by {
@@ -219,28 +220,29 @@ pub fn Holdings.receive_notice(edit self, sheet: SheetId, replacements: Set<Shee
 }
 
 // They no longer hold these sheets or are owed them, and no notice counts as in their favor.
-pub fn Holdings.receive_recall(edit self, recalled: [SheetId]) {
-  claim @lost_just(recalled, old self) and @noted_just(recalled, old self)
+pub fn Holdings.receive_recall(edit self, matched: [SheetId]) {
+  claim @lost_just(matched, old self) and @noted_just(matched, old self)
   claim @ever_sent == old @ever_sent
   claim every register: Register {
-    if (old self).forget_nothing(register) { @forget_nothing(register) }
+    if (old self).are_due_every_replacement(register) { @are_due_every_replacement(register) }
   }
 
-  for sheet in recalled { @forget(sheet) }
+  for sheet in matched { @lose_to_recall(sheet) }
 }
 
-fn Holdings.forget(edit self, sheet: SheetId) {
+fn Holdings.lose_to_recall(edit self, sheet: SheetId) {
   claim @lost_just([sheet], old self) and @noted_just([sheet], old self)
   claim @ever_sent == old @ever_sent
   claim every register: Register {
-    if (old self).forget_nothing(register) { @forget_nothing(register) }
+    if (old self).are_due_every_replacement(register) { @are_due_every_replacement(register) }
   }
 
   @once_favored.swap_remove(sheet)
   taken = @sheets.swap_remove(sheet) else return
-  @recalls =
-    proof_only(@recalls + [Recall { sheet, drawing: taken.drawing, sent_before: @ever_sent.size }])
+  @ever_recalled = proof_only(
+    @ever_recalled + [Recall { sheet, drawing: taken.drawing, sent_before: @ever_sent.size }]
+  )
   drawing = taken.drawing else return
-  edit latest = @recalled.get_or_insert(sheet, drawing)
+  edit latest = @latest_recalled.get_or_insert(sheet, drawing)
   if drawing.is_later_than(latest) { latest = drawing }
 }

@@ -9,7 +9,7 @@ test "an earlier revision that arrives late doesn't replace a later one" {
   expect holdings.sheets == Map.of_pairs([(1, Holding { drawing: construction(10) })])
 }
 
-test "a notice removes the sheet, and promises the replacements that are missing" {
+test "a notice removes the sheet, and leaves them owed the replacements that are missing" {
   var holdings = Holdings.new()
   holdings.receive(1, construction(4))
   holdings.receive(2, construction(0))
@@ -23,7 +23,7 @@ test "a notice removes the sheet, and promises the replacements that are missing
   expect holdings.sheets.get(3) == Holding { drawing: construction(1), replaces_construction: true }
 }
 
-test "a sheet that replaces both a draft and a construction drawing is promised for construction" {
+test "a sheet that replaces both a draft and a construction drawing is owed for construction" {
   var holdings = Holdings.new()
   holdings.receive(0, draft(1))
   holdings.receive(1, construction(1))

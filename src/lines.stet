@@ -30,7 +30,7 @@ pub fn words_of(line: [u8]) -> List<Str> {
 }
 
 // Each word of a list is taken for a name, so it mustn't be the start of a remark or have a comma.
-pub fn check_listed(word: Str) {
+pub fn check_no_remark_or_comma(word: Str) {
   if names.visible_part(word).starts_with("#") {
     fail Mistake { message: "\"{word}\" begins with #, but a comment needs a line of its own" }
   }

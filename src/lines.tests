@@ -47,8 +47,8 @@ test "a pattern is refused just if it isn't fit to be listed, or has a * before 
   pieces = ["", "x", "#", ",", "*", "\u{200b}"]
   word = "{each(pieces)}{each(pieces)}{each(pieces)}{each("7", "*", "*\u{200b}")}"
   visible = word.replace("\u{200b}", "")
-  listed = each(lists).replace("*", word)
-  line = each("recall {listed}", "recall *; distribute {listed} to Ann")
+  patterns = each(lists).replace("*", word)
+  line = each("recall {patterns}", "recall *; distribute {patterns} to Ann")
   name = word.replace("*", "7").replace(",", "")
   records = "release K A; release L A; transmittal T1 2026-01-05; to Ann; sheet {name} A; {line}"
   if visible.has(',') or visible.starts_with("#") or visible[..visible.size - 1].has('*') {

@@ -133,10 +133,10 @@ fn check(history: History, options: Check) -> Outcome {
   // Its table has just the holdings that aren't current, or all of them if it's asked, and the
   // sheets that are missing by someone's list.
   claim if succeeds and not is_settled { report.table_of returned _ }
-  claim before report.table_of(_, listed) {
+  claim before report.table_of(_, rows) {
     every recipient, holdings in history.holdings {
       every sheet: SheetId {
-        report.lists(listed, recipient, sheet)
+        report.has_row(rows, recipient, sheet)
           == if holdings.sheets.has(sheet) {
             options.all or not is_current(history.register, holdings, sheet)
           } else {
@@ -183,7 +183,7 @@ fn update(history: History, chosen: Chosen, date: time.Date?) -> Outcome {
         if report.is_resent(history, chosen, recipient, sheet) {
           last warn(heading, _, found) returned _
             and heading == resent_heading
-            and report.lists(found, recipient, sheet)
+            and report.has_row(found, recipient, sheet)
         }
       }
     }

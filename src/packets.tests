@@ -60,12 +60,12 @@ test "a split sheet's last revision is sent only to a holder who's behind and ha
   expect packet_for(register, holding([(1, construction(2))])).is_empty()
   expect packet_for(register, holding([(1, draft(1))])) == Packet { sheets: [2], notices: [1] }
 
-  var promised = holding([(0, construction(1))])
-  promised.receive_notice(0, Set.of([1]))
-  expect packet_for(register, promised).is_empty()
+  var owed = holding([(0, construction(1))])
+  owed.receive_notice(0, Set.of([1]))
+  expect packet_for(register, owed).is_empty()
 
-  promised.receive(1, draft(1))
-  expect packet_for(register, promised) == Packet { sheets: [1], notices: [] }
+  owed.receive(1, draft(1))
+  expect packet_for(register, owed) == Packet { sheets: [1], notices: [] }
 }
 
 test "a draft's holder who's sent its last revision for construction then waits for construction" {

@@ -38,7 +38,7 @@ pub fn Matcher.add_sheet(edit self, sheet: SheetId, key: Str) -> ignorable List<
 
 // Returns the key of what comes before the pattern's *, or none if the pattern is a sheet's name.
 fn beginning_of(word: Str) -> Text? {
-  lines.check_listed(word)
+  lines.check_no_remark_or_comma(word)
   visible = names.visible_part(word)
   (beginning, some(rest)) = visible.cut('*') else return none
   if not rest.is_empty() {

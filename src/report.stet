@@ -35,7 +35,7 @@ pub spec fn Selection.has(self, history: History, recipient: Size, sheet: SheetI
   }
 }
 
-pub spec fn lists(found: [Finding], recipient: Int, sheet: SheetId) -> Bool {
+pub spec fn has_row(found: [Finding], recipient: Int, sheet: SheetId) -> Bool {
   any finding in found { finding.recipient == recipient and finding.sheet == sheet }
 }
 
@@ -54,7 +54,7 @@ pub fn findings(history: History, selection: Selection) -> List<Finding> {
   claim every finding in result { finding.is_right(history, selection) }
   claim every recipient in 0..history.holdings.size {
     every sheet: SheetId {
-      if selection.has(history, recipient, sheet) { lists(result, recipient, sheet) }
+      if selection.has(history, recipient, sheet) { has_row(result, recipient, sheet) }
     }
   }
 
@@ -67,7 +67,7 @@ pub fn findings(history: History, selection: Selection) -> List<Finding> {
       invariant every finding in found { finding.is_right(history, selection) }
       invariant before.is_prefix_of(found)
       invariant every done in sheets[..at] {
-        if selection.has(history, recipient, done) { lists(found, recipient, done) }
+        if selection.has(history, recipient, done) { has_row(found, recipient, done) }
       }
 
       holding = holdings.sheets.get(sheet)
@@ -107,7 +107,7 @@ pub fn kept_back(history: History, chosen: Chosen) -> List<Finding> {
 
   claim every recipient in 0..history.holdings.size {
     every sheet: SheetId {
-      if is_kept_back(history, chosen, recipient, sheet) { lists(result, recipient, sheet) }
+      if is_kept_back(history, chosen, recipient, sheet) { has_row(result, recipient, sheet) }
     }
   }
 
@@ -123,7 +123,7 @@ pub fn kept_back(history: History, chosen: Chosen) -> List<Finding> {
 
       invariant before.is_prefix_of(found)
       invariant every done in sheets[..at] {
-        if is_kept_back(history, chosen, recipient, done) { lists(found, recipient, done) }
+        if is_kept_back(history, chosen, recipient, done) { has_row(found, recipient, done) }
       }
 
       if not chosen.has(sheet) { continue }
@@ -154,27 +154,27 @@ pub fn resent(history: History, chosen: Chosen) -> List<Finding> {
   claim every finding in result { is_resent(history, chosen, finding.recipient, finding.sheet) }
   claim every recipient in 0..history.holdings.size {
     every sheet: SheetId {
-      if is_resent(history, chosen, recipient, sheet) { lists(result, recipient, sheet) }
+      if is_resent(history, chosen, recipient, sheet) { has_row(result, recipient, sheet) }
     }
   }
 
   var found = List<Finding>()
   for recipient, holdings in history.holdings {
-    sheets = holdings.recalled.keys().sorted()
+    sheets = holdings.latest_recalled.keys().sorted()
     for at, sheet in sheets {
       invariant every finding in found {
         is_resent(history, chosen, finding.recipient, finding.sheet)
       }
 
       invariant every done in sheets[..at] {
-        if is_resent(history, chosen, recipient, done) { lists(found, recipient, done) }
+        if is_resent(history, chosen, recipient, done) { has_row(found, recipient, done) }
       }
 
       holding = holdings.sheets.get(sheet) else continue
       if holding.drawing is none or not chosen.has(sheet) { continue }
       standing = standing_of(history.register, holdings, sheet)
       if standing is :outdated(sent) | :waiting(_, some(sent))
-          and sent == holdings.recalled[sheet] {
+          and sent == holdings.latest_recalled[sheet] {
         found.push(Finding { recipient, sheet, holding, standing })
       }
     }

@@ -115,7 +115,7 @@ pub fn Scheme.declare(edit self, words: [Str]) {
   for at, word in words[1..] {
     invariant @labels() == (old self).labels() + words[1..][..at].flat_map(done => labels_in(done))
 
-    lines.check_listed(word)
+    lines.check_no_remark_or_comma(word)
     @add_all(stage, read_series(word))
   }
 }

@@ -54,7 +54,7 @@ pub spec fn is_current(register: Register, holdings: Holdings, sheet: SheetId) -
     and (latest.stage == :construction or not holdings.of(sheet).needs_construction())
 }
 
-// They have to hold the sheet, or have been promised it.
+// They have to hold the sheet, or be owed it.
 pub fn standing_of(register: Register, holdings: Holdings, sheet: SheetId) -> Standing {
   claim (result is :waiting(_, _)) == must_wait(register, holdings, sheet)
   claim (result is :current) == is_current(register, holdings, sheet)
@@ -205,7 +205,7 @@ pub spec fn has_every_replacement(register: Register, holdings: Holdings) -> Boo
 }
 
 pub proof fn nothing_is_missing(register: Register, holdings: Holdings) {
-  require holdings.forget_nothing(register), all_current(register, holdings)
+  require holdings.are_due_every_replacement(register), all_current(register, holdings)
   claim has_every_replacement(register, holdings)
 
   prove every sheet: SheetId, next: SheetId {

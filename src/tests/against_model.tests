@@ -133,7 +133,7 @@ test "the transmittals are the model's, and logging them leaves nothing to send"
   }
 }
 
-// Random histories seldom pass a promise through two notices.
+// Random histories seldom pass what's owed through two notices.
 test "the model agrees on every order of notices and drafts, where two sheets join and split" {
   var model = Model.new()
   model.send([0], ["sheet S0 9", "sheet S1 B"])

@@ -11,7 +11,7 @@ pub const first_construction = 2
 pub const sheet_numbers: List<Int> = [0, 1, 10, 2, 3, 11, 100, 20, 12]
 pub const people = 4
 
-// Revisions are positions in `labels`. A promise has no revision.
+// Revisions are positions in `labels`. A sheet that's only owed has no revision.
 pub data Item { person: Int, sheet: Int, revision: Int?, is_construction: Bool }
 
 // A line that lists or unlists someone for a pattern. `lowest` is the earliest revision that's due.
