@@ -6,7 +6,8 @@ import ./revisions { Revision, Stage }
 // named it as a replacement, but it hasn't been sent.
 pub data Holding {
   drawing: Revision? = none,
-  // They gave up a construction drawing for this sheet. That stays so if a draft of it arrives.
+  // It stands in for a construction drawing that a notice took away, even once a draft of it
+  // arrives. If this sheet gets a notice too, its replacements stand in for that drawing instead.
   replaces_construction: Bool = false,
 }
 
@@ -16,7 +17,9 @@ pub spec data Recall { sheet: SheetId, drawing: Revision?, sent_before: Int }
 
 pub type Holdings {
   pub readonly sheets: Map<SheetId, Holding> = Map(),
-  // These had `replaces_construction` until their own notices came.
+  // These had `replaces_construction` until their own notices came. If an old draft of one is then
+  // sent again, it stands in for nothing, so drafts may replace it and it mustn't get that flag.
+  // All that's left is that they're never sent the sheet's last draft while they wait.
   pub readonly once_favored: Set<SheetId> = Set(),
   // The latest revision that a recall has taken of each sheet. Packets never have an earlier one.
   pub readonly latest_recalled: Map<SheetId, Revision> = Map(),

@@ -81,6 +81,18 @@ test "a draft's holder who's sent its last revision for construction then waits 
   expect packet_for(register, reviewer) == Packet { sheets: [2], notices: [1] }
 }
 
+test "a draft that's sent again after its own notice stands in for no construction drawing" {
+  register = register_of([(2, draft(1)), (3, draft(1))], [(1, [2]), (2, [3])])
+  var builder = holding([(1, construction(1)), (3, draft(1))])
+  builder.receive_notice(1, Set.of([2]))
+  builder.receive(2, draft(1))
+  expect packet_for(register, builder).is_empty()
+
+  builder.receive_notice(2, Set.of([3]))
+  builder.receive(2, draft(1))
+  expect packet_for(register, builder) == Packet { sheets: [], notices: [2] }
+}
+
 test "recipients with the same needs share a transmittal, and nobody is on two" {
   register = register_of([(1, draft(3)), (2, draft(3))])
   everyone = [
