@@ -150,7 +150,7 @@ fn check(history: History, options: Check) -> Outcome {
   print(
     if found.is_empty() { "Everyone is up to date.\n" } else { report.table_of(history, found) }
   )
-  if found.all(finding => finding.standing is :current) { :up_to_date } else { :outstanding }
+  if found.all(finding => finding.is_current()) { :up_to_date } else { :outstanding }
 }
 
 fn today() -> time.Date {

@@ -3,22 +3,28 @@ import unicode
 import ./choice { Chosen }
 import ./distribution { listed_for }
 import ./history { History }
-import ./holdings { Holding }
+import ./holdings { Holdings }
 import ./packets { gets_notice, lacks_unchosen, needs, needs_notice }
-import ./register { SheetId }
+import ./register { Register, SheetId }
+import ./revisions { Revision }
 import ./standing { Standing, is_current, is_missing, missing_sheets, must_wait, standing_of }
 
-// With no holding, the sheet is missing from what their list says that they should have.
-pub data Finding { recipient: Size, sheet: SheetId, holding: Holding?, standing: Standing }
+pub data Finding { recipient: Size, sheet: SheetId, state: State }
+
+pub type State =
+  | theirs(drawing: Revision?, standing: Standing)  // With no drawing, they're only owed the sheet.
+  | missing(latest: Revision)                       // It's due by their list.
+
+pub fn Finding.is_current(self) -> Bool { @state is :theirs(_, :current) }
 
 pub type Selection = all | outstanding | waiting
 
-table is_wanted(selection: Selection, standing: Standing) -> Bool {
-  :all         | _              => true
-  :outstanding | :current       => false
-  :outstanding | _              => true
-  :waiting     | :waiting(_, _) => true
-  :waiting     | _              => false
+table is_wanted(selection: Selection, state: State) -> Bool {
+  :all         | _                          => true
+  :outstanding | :theirs(_, :current)       => false
+  :outstanding | _                          => true
+  :waiting     | :theirs(_, :waiting(_, _)) => true
+  :waiting     | _                          => false
 }
 
 pub spec fn Selection.has(self, history: History, recipient: Size, sheet: SheetId) -> Bool {
@@ -40,12 +46,15 @@ pub spec fn has_row(found: [Finding], recipient: Int, sheet: SheetId) -> Bool {
 }
 
 pub spec fn Finding.is_right(self, history: History, selection: Selection) -> Bool {
-  history.holdings.get(@recipient) is some(holdings)
-    and selection.has(history, @recipient, @sheet)
-    and holdings.sheets.get(@sheet) == @holding
-    and (@standing is :current) == is_current(history.register, holdings, @sheet)
-    and (@standing is :waiting(_, _))
-      == (holdings.sheets.has(@sheet) and must_wait(history.register, holdings, @sheet))
+  holdings = history.holdings.get(@recipient) else return false
+  selection.has(history, @recipient, @sheet) and match @state {
+    :theirs(drawing, standing) => holdings.sheets.has(@sheet)
+      and drawing == holdings.of(@sheet).drawing
+      and (standing is :current) == is_current(history.register, holdings, @sheet)
+      and (standing is :waiting(_, _)) == must_wait(history.register, holdings, @sheet)
+    :missing(latest) =>
+      not holdings.sheets.has(@sheet) and history.register.latest.get(@sheet) == latest
+  }
 }
 
 // Lists the holdings and the missing sheets that are selected, in the order that their names first
@@ -70,20 +79,17 @@ pub fn findings(history: History, selection: Selection) -> List<Finding> {
         if selection.has(history, recipient, done) { has_row(found, recipient, done) }
       }
 
-      holding = holdings.sheets.get(sheet)
-      standing = if holding is none {
-        Standing.outdated(history.register.latest[sheet])
-      } else {
-        standing_of(history.register, holdings, sheet)
-      }
-
-      if is_wanted(selection, standing) {
-        found.push(Finding { recipient, sheet, holding, standing })
-      }
+      state = state_of(history.register, holdings, sheet)
+      if is_wanted(selection, state) { found.push(Finding { recipient, sheet, state }) }
     }
   }
 
   found
+}
+
+fn state_of(register: Register, holdings: Holdings, sheet: SheetId) -> State {
+  holding = holdings.sheets.get(sheet) else return :missing(register.latest[sheet])
+  :theirs(holding.drawing, standing_of(register, holdings, sheet))
 }
 
 pub spec fn is_kept_back(
@@ -129,7 +135,11 @@ pub fn kept_back(history: History, chosen: Chosen) -> List<Finding> {
       if not chosen.has(sheet) { continue }
       standing = standing_of(history.register, holdings, sheet)
       if standing is :retired(_) and lacks_unchosen(history.register, holdings, chosen, sheet) {
-        found.push(Finding { recipient, sheet, holding: holdings.sheets.get(sheet), standing })
+        found.push(Finding {
+          recipient,
+          sheet,
+          state: :theirs(holdings.sheets[sheet].drawing, standing),
+        })
       }
     }
   }
@@ -175,7 +185,7 @@ pub fn resent(history: History, chosen: Chosen) -> List<Finding> {
       standing = standing_of(history.register, holdings, sheet)
       if standing is :outdated(sent) | :waiting(_, some(sent))
           and sent == holdings.latest_recalled[sheet] {
-        found.push(Finding { recipient, sheet, holding, standing })
+        found.push(Finding { recipient, sheet, state: :theirs(holding.drawing, standing) })
       }
     }
   }
@@ -186,14 +196,14 @@ pub fn resent(history: History, chosen: Chosen) -> List<Finding> {
 pub fn table_of(history: History, found: [Finding]) -> Text {
   var rows: List<List<Text>> = [["RECIPIENT", "SHEET", "HOLDS", "STATUS"]]
   for finding in found {
-    held = if finding.holding?.drawing is some(revision) {
+    held = if finding.state is :theirs(some(revision), _) {
       history.scheme.label(revision)
     } else {
       "-"
     }
 
     recipient = history.recipients.spellings[finding.recipient]
-    rows.push([recipient, history.sheet_name(finding.sheet), held, status(history, finding)])
+    rows.push([recipient, history.sheet_name(finding.sheet), held, status(history, finding.state)])
   }
 
   unicode.format_table(rows, [])
@@ -205,19 +215,14 @@ pub fn fate(history: History, replacements: Set<SheetId>) -> Text {
   "replaced by {replacements.keys().sorted().map(sheet => history.sheet_name(sheet)).join(", ")}"
 }
 
-fn status(history: History, finding: Finding) -> Text {
-  match finding.standing {
-    :current => "current"
-    :outdated(latest) => {
-      fault = match finding.holding {
-        none => "listed"
-        some(holding) => if holding.drawing is none { "never sent" } else { "outdated" }
-      }
-
-      "{fault}, latest is {history.scheme.label(latest)}"
-    }
-    :retired(replacements) => fate(history, replacements)
-    :waiting(awaited, meanwhile) => {
+fn status(history: History, state: State) -> Text {
+  match state {
+    :missing(latest) => "listed, latest is {history.scheme.label(latest)}"
+    :theirs(_, :current) => "current"
+    :theirs(none, :outdated(latest)) => "never sent, latest is {history.scheme.label(latest)}"
+    :theirs(some(_), :outdated(latest)) => "outdated, latest is {history.scheme.label(latest)}"
+    :theirs(_, :retired(replacements)) => fate(history, replacements)
+    :theirs(_, :waiting(awaited, meanwhile)) => {
       reasons = awaited.sorted().map(sheet => why_awaited(history, sheet)).join(", ")
       last = meanwhile else return "waiting for {reasons}"
       "outdated, latest is {history.scheme.label(last)}; waiting for {reasons}"
