@@ -146,7 +146,7 @@ fn check(history: History, options: Check) -> Outcome {
     }
   }
 
-  found = report.findings(history, if options.all { :all } else { :outstanding })
+  found = report.findings(history, if options.all { :all } else { :outstanding }, :all)
   print(
     if found.is_empty() { "Everyone is up to date.\n" } else { report.table_of(history, found) }
   )
@@ -199,16 +199,15 @@ fn update(history: History, chosen: Chosen, date: time.Date?) -> Outcome {
   planned = packets.plan(history.register, history.holdings, history.lists, chosen)
   print(writing.transmittals(history, planned, date else today()))
 
-  kept_back = report.kept_back(history, chosen)
+  kept_back = report.findings(history, :kept_back, chosen)
   if not kept_back.is_empty() {
     warn("These notices are kept back, since a successor wasn't chosen:", history, kept_back)
   }
 
-  var waiting = report.findings(history, :waiting)
-  waiting.retain(finding => chosen.has(finding.sheet))
+  waiting = report.findings(history, :waiting, chosen)
   if not waiting.is_empty() { warn("These can't be replaced yet:", history, waiting) }
 
-  resent = report.resent(history, chosen)
+  resent = report.findings(history, :resent, chosen)
   if not resent.is_empty() { warn(resent_heading, history, resent) }
 
   if waiting.is_empty() { :up_to_date } else { :outstanding }

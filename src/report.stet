@@ -17,134 +17,35 @@ pub type State =
 
 pub fn Finding.is_current(self) -> Bool { @state is :theirs(_, :current) }
 
-pub type Selection = all | outstanding | waiting
+// `check` shows one of the first two tables, and `update` warns with the others.
+pub type Selection = all | outstanding | waiting | kept_back | resent
 
-table is_wanted(selection: Selection, state: State) -> Bool {
-  :all         | _                          => true
-  :outstanding | :theirs(_, :current)       => false
-  :outstanding | _                          => true
-  :waiting     | :theirs(_, :waiting(_, _)) => true
-  :waiting     | _                          => false
-}
-
-pub spec fn Selection.has(self, history: History, recipient: Size, sheet: SheetId) -> Bool {
-  holdings = history.holdings.get(recipient) else return false
-  if not holdings.sheets.has(sheet) {
-    return self != :waiting
-      and is_missing(history.register, holdings, listed_for(history.lists, recipient), sheet)
-  }
-
-  match self {
-    :all => true
-    :outstanding => not is_current(history.register, holdings, sheet)
-    :waiting => must_wait(history.register, holdings, sheet)
-  }
-}
-
-pub spec fn has_row(found: [Finding], recipient: Int, sheet: SheetId) -> Bool {
-  any finding in found { finding.recipient == recipient and finding.sheet == sheet }
-}
-
-pub spec fn Finding.is_right(self, history: History, selection: Selection) -> Bool {
-  holdings = history.holdings.get(@recipient) else return false
-  selection.has(history, @recipient, @sheet) and match @state {
-    :theirs(drawing, standing) => holdings.sheets.has(@sheet)
-      and drawing == holdings.of(@sheet).drawing
-      and (standing is :current) == is_current(history.register, holdings, @sheet)
-      and (standing is :waiting(_, _)) == must_wait(history.register, holdings, @sheet)
-    :missing(latest) =>
-      not holdings.sheets.has(@sheet) and history.register.latest.get(@sheet) == latest
-  }
-}
-
-// Lists the holdings and the missing sheets that are selected, in the order that their names first
-// appear.
-pub fn findings(history: History, selection: Selection) -> List<Finding> {
-  claim every finding in result { finding.is_right(history, selection) }
-  claim every recipient in 0..history.holdings.size {
-    every sheet: SheetId {
-      if selection.has(history, recipient, sheet) { has_row(result, recipient, sheet) }
-    }
-  }
-
-  var found = List<Finding>()
-  for recipient, holdings in history.holdings {
-    spec before = found
-    missing = missing_sheets(history.register, holdings, listed_for(history.lists, recipient))
-    sheets = (holdings.sheets.keys() + missing.keys()).sorted()
-    for at, sheet in sheets {
-      invariant every finding in found { finding.is_right(history, selection) }
-      invariant before.is_prefix_of(found)
-      invariant every done in sheets[..at] {
-        if selection.has(history, recipient, done) { has_row(found, recipient, done) }
-      }
-
-      state = state_of(history.register, holdings, sheet)
-      if is_wanted(selection, state) { found.push(Finding { recipient, sheet, state }) }
-    }
-  }
-
-  found
-}
-
-fn state_of(register: Register, holdings: Holdings, sheet: SheetId) -> State {
-  holding = holdings.sheets.get(sheet) else return :missing(register.latest[sheet])
-  :theirs(holding.drawing, standing_of(register, holdings, sheet))
-}
-
-pub spec fn is_kept_back(
+// Whether this table has a row for them and the sheet.
+pub spec fn Selection.has(
+  self,
   history: History,
   chosen: Chosen,
   recipient: Size,
   sheet: SheetId,
 ) -> Bool {
+  holdings = history.holdings.get(recipient) else return false
+  is_theirs = holdings.sheets.has(sheet)
+  is_added = is_missing(history.register, holdings, listed_for(history.lists, recipient), sheet)
+  chosen.has(sheet) and match self {
+    :all => is_theirs or is_added
+    :outstanding => (is_theirs and not is_current(history.register, holdings, sheet)) or is_added
+    :waiting => is_theirs and must_wait(history.register, holdings, sheet)
+    :kept_back => is_kept_back(history, chosen, recipient, sheet)
+    :resent => is_resent(history, chosen, recipient, sheet)
+  }
+}
+
+// Whether the sheet is chosen and its notice is ready, but it doesn't go out in this run.
+spec fn is_kept_back(history: History, chosen: Chosen, recipient: Size, sheet: SheetId) -> Bool {
   history.holdings.get(recipient) is some(holdings)
     and chosen.has(sheet)
     and needs_notice(history.register, holdings, sheet)
     and not gets_notice(history.register, holdings, chosen, sheet)
-}
-
-// Lists the chosen sheets whose notices are ready, but are kept back for a successor that isn't
-// chosen.
-pub fn kept_back(history: History, chosen: Chosen) -> List<Finding> {
-  claim every finding in result {
-    is_kept_back(history, chosen, finding.recipient, finding.sheet)
-  }
-
-  claim every recipient in 0..history.holdings.size {
-    every sheet: SheetId {
-      if is_kept_back(history, chosen, recipient, sheet) { has_row(result, recipient, sheet) }
-    }
-  }
-
-  if chosen is :all { return [] }
-  var found = List<Finding>()
-  for recipient, holdings in history.holdings {
-    spec before = found
-    sheets = holdings.sheets.keys().sorted()
-    for at, sheet in sheets {
-      invariant every finding in found {
-        is_kept_back(history, chosen, finding.recipient, finding.sheet)
-      }
-
-      invariant before.is_prefix_of(found)
-      invariant every done in sheets[..at] {
-        if is_kept_back(history, chosen, recipient, done) { has_row(found, recipient, done) }
-      }
-
-      if not chosen.has(sheet) { continue }
-      standing = standing_of(history.register, holdings, sheet)
-      if standing is :retired(_) and lacks_unchosen(history.register, holdings, chosen, sheet) {
-        found.push(Finding {
-          recipient,
-          sheet,
-          state: :theirs(holdings.sheets[sheet].drawing, standing),
-        })
-      }
-    }
-  }
-
-  found
 }
 
 // Whether their packet has a revision of the sheet that a recall took from them, in place of an
@@ -159,38 +60,95 @@ pub spec fn is_resent(history: History, chosen: Chosen, recipient: Size, sheet: 
     and sent.is_later_than(held)
 }
 
-// Lists the holdings that this run replaces with a revision that was recalled from their holder.
-pub fn resent(history: History, chosen: Chosen) -> List<Finding> {
-  claim every finding in result { is_resent(history, chosen, finding.recipient, finding.sheet) }
+pub spec fn has_row(found: [Finding], recipient: Int, sheet: SheetId) -> Bool {
+  any finding in found { finding.recipient == recipient and finding.sheet == sheet }
+}
+
+pub spec fn Finding.is_right(self, history: History, selection: Selection, chosen: Chosen) -> Bool {
+  holdings = history.holdings.get(@recipient) else return false
+  selection.has(history, chosen, @recipient, @sheet) and match @state {
+    :theirs(drawing, standing) => holdings.sheets.has(@sheet)
+      and drawing == holdings.of(@sheet).drawing
+      and (standing is :current) == is_current(history.register, holdings, @sheet)
+      and (standing is :waiting(_, _)) == must_wait(history.register, holdings, @sheet)
+    :missing(latest) =>
+      not holdings.sheets.has(@sheet) and history.register.latest.get(@sheet) == latest
+  }
+}
+
+// The table's rows for the chosen sheets, in the order that their names first appear.
+pub fn findings(history: History, selection: Selection, chosen: Chosen) -> List<Finding> {
+  claim every finding in result { finding.is_right(history, selection, chosen) }
   claim every recipient in 0..history.holdings.size {
     every sheet: SheetId {
-      if is_resent(history, chosen, recipient, sheet) { has_row(result, recipient, sheet) }
+      if selection.has(history, chosen, recipient, sheet) { has_row(result, recipient, sheet) }
     }
   }
 
   var found = List<Finding>()
   for recipient, holdings in history.holdings {
-    sheets = holdings.latest_recalled.keys().sorted()
+    spec before = found
+    sheets = candidates(history, selection, chosen, recipient).sorted()
     for at, sheet in sheets {
-      invariant every finding in found {
-        is_resent(history, chosen, finding.recipient, finding.sheet)
-      }
-
+      invariant every finding in found { finding.is_right(history, selection, chosen) }
+      invariant before.is_prefix_of(found)
       invariant every done in sheets[..at] {
-        if is_resent(history, chosen, recipient, done) { has_row(found, recipient, done) }
+        if selection.has(history, chosen, recipient, done) { has_row(found, recipient, done) }
       }
 
-      holding = holdings.sheets.get(sheet) else continue
-      if holding.drawing is none or not chosen.has(sheet) { continue }
-      standing = standing_of(history.register, holdings, sheet)
-      if standing is :outdated(sent) | :waiting(_, some(sent))
-          and sent == holdings.latest_recalled[sheet] {
-        found.push(Finding { recipient, sheet, state: :theirs(holding.drawing, standing) })
+      if not chosen.has(sheet) { continue }
+      state = state_of(history.register, holdings, sheet)
+      if is_wanted(selection, state, history.register, holdings, chosen, sheet) {
+        found.push(Finding { recipient, sheet, state })
       }
     }
   }
 
   found
+}
+
+// The sheets that the table might have for this recipient. The fewer there are the better, since
+// working out a standing can mean following many splits.
+fn candidates(
+  history: History,
+  selection: Selection,
+  chosen: Chosen,
+  recipient: Size,
+) -> List<SheetId> {
+  holdings = history.holdings[recipient]
+  match selection {
+    :all | :outstanding => {
+      missing = missing_sheets(history.register, holdings, listed_for(history.lists, recipient))
+      holdings.sheets.keys() + missing.keys()
+    }
+    :waiting => holdings.sheets.keys()
+    :kept_back => if chosen is :all { [] } else { holdings.sheets.keys() }
+    :resent => holdings.latest_recalled.keys().filter(sheet => holdings.sheets.has(sheet))
+  }
+}
+
+fn state_of(register: Register, holdings: Holdings, sheet: SheetId) -> State {
+  holding = holdings.sheets.get(sheet) else return :missing(register.latest[sheet])
+  :theirs(holding.drawing, standing_of(register, holdings, sheet))
+}
+
+fn is_wanted(
+  selection: Selection,
+  state: State,
+  register: Register,
+  holdings: Holdings,
+  chosen: Chosen,
+  sheet: SheetId,
+) -> Bool {
+  match selection {
+    :all => true
+    :outstanding => state is not :theirs(_, :current)
+    :waiting => state is :theirs(_, :waiting(_, _))
+    :kept_back =>
+      state is :theirs(_, :retired(_)) and lacks_unchosen(register, holdings, chosen, sheet)
+    :resent => state is :theirs(some(_), :outdated(sent) | :waiting(_, some(sent)))
+      and sent == holdings.latest_recalled[sheet]
+  }
 }
 
 pub fn table_of(history: History, found: [Finding]) -> Text {

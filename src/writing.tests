@@ -56,7 +56,7 @@ fn expect_read_back(word: Str) {
   expect history.transmittals.spellings.size == 2 and history.holdings.size == 2
   for holdings in history.holdings { expect holdings.sheets.keys().sorted() == [0, 2] }
 
-  expect report.findings(history, :outstanding).is_empty()
+  expect report.findings(history, :outstanding, :all).is_empty()
 }
 
 test "transmittals read back when a name looks like part of the format" {
