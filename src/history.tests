@@ -238,6 +238,6 @@ test "a damaged history is replayed or refused, with no panic" (position: u16, n
   if new_byte is some(byte) { input[index] = byte } else { input.truncate(index) }
   _ = tasks.isolated(limits: tasks.Limits { cpu: :total(1s), memory: 1 << 28 }, () => {
     history = history_of(input.utf8_lossy()) catch _ { return 0 }
-    report.table_of(history, report.findings(history, :all, :all)).size
+    report.table_of(history, report.findings(history, :everything, :all)).size
   })
 }

@@ -146,7 +146,7 @@ fn check(history: History, options: Check) -> Outcome {
     }
   }
 
-  found = report.findings(history, if options.all { :all } else { :outstanding }, :all)
+  found = report.findings(history, if options.all { :everything } else { :outstanding }, :all)
   print(
     if found.is_empty() { "Everyone is up to date.\n" } else { report.table_of(history, found) }
   )

@@ -18,7 +18,7 @@ pub type State =
 pub fn Finding.is_current(self) -> Bool { @state is :theirs(_, :current) }
 
 // `check` shows one of the first two tables, and `update` warns with the others.
-pub type Selection = all | outstanding | waiting | kept_back | resent
+pub type Selection = everything | outstanding | waiting | kept_back | resent
 
 // Whether this table has a row for them and the sheet.
 pub spec fn Selection.has(
@@ -32,7 +32,7 @@ pub spec fn Selection.has(
   is_theirs = holdings.sheets.has(sheet)
   is_added = is_missing(history.register, holdings, listed_for(history.lists, recipient), sheet)
   chosen.has(sheet) and match self {
-    :all => is_theirs or is_added
+    :everything => is_theirs or is_added
     :outstanding => (is_theirs and not is_current(history.register, holdings, sheet)) or is_added
     :waiting => is_theirs and must_wait(history.register, holdings, sheet)
     :kept_back => is_kept_back(history, chosen, recipient, sheet)
@@ -117,7 +117,7 @@ fn candidates(
 ) -> List<SheetId> {
   holdings = history.holdings[recipient]
   match selection {
-    :all | :outstanding => {
+    :everything | :outstanding => {
       missing = missing_sheets(history.register, holdings, listed_for(history.lists, recipient))
       holdings.sheets.keys() + missing.keys()
     }
@@ -141,7 +141,7 @@ fn is_wanted(
   sheet: SheetId,
 ) -> Bool {
   match selection {
-    :all => true
+    :everything => true
     :outstanding => state is not :theirs(_, :current)
     :waiting => state is :theirs(_, :waiting(_, _))
     :kept_back =>

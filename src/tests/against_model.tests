@@ -65,7 +65,8 @@ fn expect_staged_updates(model: Model, edit rng: random.Rng) {
 // Compares the program with the model now, and after each order of these lines that's allowed.
 fn expect_every_order(model: Model, pending: [Text]) {
   history = history_of(model.text, scheme_text)
-  expect report.table_of(history, report.findings(history, :all, :all)) == table_of(model.rows())
+  expect report.table_of(history, report.findings(history, :everything, :all))
+    == table_of(model.rows())
   expect update_after(model.text, scheme_text) == model.transmittals(update_date)
   for line in pending {
     if line == "notice S2" and not model.is_retired(2) { continue }
@@ -169,7 +170,7 @@ test "after recall *, nothing concerns them until a line sends or lists somethin
   firm.model.send([0], ["recall *"])
   for _ in 0..20 {
     history = history_of(firm.model.text, scheme_text)
-    expect not report.table_of(history, report.findings(history, :all, :all)).contains("P0")
+    expect not report.table_of(history, report.findings(history, :everything, :all)).contains("P0")
     expect not update_after(firm.model.text, scheme_text).contains("P0")
 
     var next = copy firm
