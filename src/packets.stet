@@ -51,7 +51,7 @@ pub spec fn is_for_construction(register: Register, sheet: SheetId) -> Bool {
   register.latest.get(sheet) is some(latest) and latest.stage == :construction
 }
 
-pub fn packet_for(register: Register, holdings: Holdings, listed: Listed = Map()) -> Packet {
+pub fn packet_for(register: Register, holdings: Holdings, listed: Listed) -> Packet {
   // The packet has just what they need, once each.
   claim every next: SheetId {
     result.sheets.has(next) == needs(register, holdings, listed, next)
@@ -248,7 +248,7 @@ pub fn plan(
   register: Register,
   everyone: [Holdings],
   lists: Lists,
-  chosen: Chosen = :all,
+  chosen: Chosen,
 ) -> List<Transmittal> {
   // Everyone who needs a packet is on a transmittal, and gets that packet and no other.
   claim every recipient, holdings in everyone {

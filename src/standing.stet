@@ -58,18 +58,20 @@ pub spec fn is_current(register: Register, holdings: Holdings, sheet: SheetId) -
 pub fn standing_of(register: Register, holdings: Holdings, sheet: SheetId) -> Standing {
   claim (result is :waiting(_, _)) == must_wait(register, holdings, sheet)
   claim (result is :current) == is_current(register, holdings, sheet)
-  claim match result {
-    :current => not register.retired.has(sheet)
-      and register.latest.get(sheet) is some(latest)
-      and holdings.of(sheet).drawing is some(held)
-      and not latest.is_later_than(held)
-    :outdated(latest) => not register.retired.has(sheet)
+  claim if result is :outdated(latest) {
+    not register.retired.has(sheet)
       and register.latest.get(sheet) == latest
       and if holdings.of(sheet).drawing is some(held) { latest.is_later_than(held) }
-    :retired(replacements) => register.retired.has(sheet) and every next: SheetId {
+  }
+
+  claim if result is :retired(replacements) {
+    register.retired.has(sheet) and every next: SheetId {
       replacements.has(next) == register.is_replacement(sheet, next)
     }
-    :waiting(awaited, _) => every next: SheetId {
+  }
+
+  claim if result is :waiting(awaited, _) {
+    every next: SheetId {
       awaited.has(next)
         == (register.is_replacement(sheet, next) and holds_up(register, holdings, sheet, next))
     }
