@@ -87,6 +87,12 @@ pub fn findings(history: History, selection: Selection, chosen: Chosen) -> List<
 
   var found = List<Finding>()
   for recipient, holdings in history.holdings {
+    invariant every other in 0..recipient {
+      every sheet: SheetId {
+        if selection.has(history, chosen, other, sheet) { has_row(found, other, sheet) }
+      }
+    }
+
     spec before = found
     sheets = candidates(history, selection, chosen, recipient).sorted()
     for at, sheet in sheets {
@@ -115,6 +121,10 @@ fn candidates(
   chosen: Chosen,
   recipient: Size,
 ) -> List<SheetId> {
+  claim every sheet: SheetId {
+    if selection.has(history, chosen, recipient, sheet) { result.has(sheet) }
+  }
+
   holdings = history.holdings[recipient]
   match selection {
     :everything | :outstanding => {

@@ -36,11 +36,11 @@ pub fn after_logging(register: Register, holdings: Holdings, listed: Listed) -> 
     }
   }
 
-  claim every sheet: SheetId { is_delivered(register, listed, holdings, result, sheet) }
+  claim every sheet: SheetId {
+    is_delivered(register, listed, :all, holdings, result, sheet)
+  }
 
-  packet = packet_for(register, holdings, listed)
-  with_sheets = after_sheets(register, holdings, packet.sheets)
-  logged = after_notices(register, with_sheets, packet.notices)
+  logged = after_packet(register, holdings, listed, :all)
   proof delivery_settles(register, listed, holdings, logged)
   logged
 }
@@ -67,10 +67,8 @@ pub fn after_logging_chosen(
     }
   }
 
-  packet = chosen_packet(register, holdings, listed, chosen)
-  with_sheets = after_sheets(register, holdings, packet.sheets)
-  logged = after_notices(register, with_sheets, packet.notices)
-  proof part_leaves_the_rest(register, listed, chosen, holdings, logged)
+  logged = after_packet(register, holdings, listed, chosen)
+  proof delivery_leaves_the_rest(register, listed, chosen, holdings, logged)
   logged
 }
 
@@ -88,6 +86,15 @@ spec fn needs_the_rest(
         == (needs_notice(register, before, sheet)
           and not gets_notice(register, before, chosen, sheet))
   }
+}
+
+fn after_packet(register: Register, before: Holdings, listed: Listed, chosen: Chosen) -> Holdings {
+  claim every sheet: SheetId {
+    is_delivered(register, listed, chosen, before, result, sheet)
+  }
+
+  packet = chosen_packet(register, before, listed, chosen)
+  after_notices(register, after_sheets(register, before, packet.sheets), packet.notices)
 }
 
 fn after_sheets(register: Register, before: Holdings, sheets: [SheetId]) -> Holdings {
@@ -159,26 +166,76 @@ spec fn got_notices(
     }
 }
 
-// How the whole packet changes their holding of one sheet.
+// How the chosen part of the packet changes their holding of one sheet.
 spec fn is_delivered(
   register: Register,
   listed: Listed,
+  chosen: Chosen,
   before: Holdings,
   after: Holdings,
   sheet: SheetId,
 ) -> Bool {
-  if needs_notice(register, before, sheet) { return not after.sheets.has(sheet) }
-  is_sent = needs(register, before, listed, sheet)
+  if gets_notice(register, before, chosen, sheet) { return not after.sheets.has(sheet) }
+  is_sent = chosen.has(sheet) and needs(register, before, listed, sheet)
   after.sheets.has(sheet) == (is_sent or before.sheets.has(sheet))
     and (after.is_favored(sheet) or not before.is_favored(sheet))
+    and (after.is_favored(sheet) == before.is_favored(sheet) or not register.retired.has(sheet))
     and after.of(sheet).drawing
       == (if is_sent { register.latest.get(sheet) } else { before.of(sheet).drawing })
     and (after.of(sheet).replaces_construction == before.of(sheet).replaces_construction
       or (is_for_construction(register, sheet) and not register.retired.has(sheet)))
 }
 
+proof fn delivery_leaves_the_rest(
+  register: Register,
+  listed: Listed,
+  chosen: Chosen,
+  before: Holdings,
+  after: Holdings,
+) {
+  require every sheet: SheetId { is_delivered(register, listed, chosen, before, after, sheet) }
+
+  claim needs_the_rest(register, listed, chosen, before, after)
+  claim every sheet: SheetId { not gets_notice(register, after, chosen, sheet) }
+  claim every sheet: SheetId {
+    must_wait(register, after, sheet) == must_wait(register, before, sheet)
+  }
+
+  prove every sheet: SheetId, next: SheetId {
+    if not register.retired.has(sheet) { register.is_replacement(sheet, next) == (next == sheet) }
+  } by {
+    register.replaces_itself(sheet)
+  }
+
+  // A last revision that's for construction can add to what's awaited, but it never ends a wait.
+  prove every sheet: SheetId, next: SheetId {
+    if register.is_replacement(sheet, next) and not gets_notice(register, before, chosen, sheet) {
+      if holds_up(register, before, sheet, next) {
+        holds_up(register, after, sheet, next)
+      } else {
+        is_due_meanwhile(register, before, sheet) or not holds_up(register, after, sheet, next)
+      }
+    }
+  }
+
+  prove every sheet: SheetId {
+    must_wait(register, after, sheet) == must_wait(register, before, sheet)
+  }
+
+  prove every sheet: SheetId {
+    is_due_meanwhile(register, after, sheet)
+      == (is_due_meanwhile(register, before, sheet) and not chosen.has(sheet))
+  }
+
+  prove every sheet: SheetId {
+    is_missing(register, after, listed, sheet)
+      == (is_missing(register, before, listed, sheet) and not chosen.has(sheet))
+  }
+}
+
+// When every sheet is chosen, there's no rest.
 proof fn delivery_settles(register: Register, listed: Listed, before: Holdings, after: Holdings) {
-  require every sheet: SheetId { is_delivered(register, listed, before, after, sheet) }
+  require every sheet: SheetId { is_delivered(register, listed, :all, before, after, sheet) }
   claim every sheet: SheetId {
     must_wait(register, after, sheet) == must_wait(register, before, sheet)
   }
@@ -191,87 +248,10 @@ proof fn delivery_settles(register: Register, listed: Listed, before: Holdings, 
     not needs(register, after, listed, sheet) and not needs_notice(register, after, sheet)
   }
 
-  // A last revision that's for construction can add to what's awaited, but it never ends a wait.
-  prove every sheet: SheetId, next: SheetId {
-    if register.is_replacement(sheet, next) and not needs_notice(register, before, sheet) {
-      if holds_up(register, before, sheet, next) {
-        holds_up(register, after, sheet, next)
-      } else {
-        is_due_meanwhile(register, before, sheet) or not holds_up(register, after, sheet, next)
-      }
-    }
+  delivery_leaves_the_rest(register, listed, :all, before, after)
+  prove every sheet: SheetId {
+    if not register.retired.has(sheet) { register.is_replacement(sheet, sheet) }
   } by {
-    if not register.retired.has(sheet) { register.replaces_itself(sheet) }
-  }
-
-  prove every sheet: SheetId {
-    if after.sheets.has(sheet) and not must_wait(register, after, sheet) {
-      is_current(register, after, sheet)
-        and every next: SheetId { register.is_replacement(sheet, next) == (next == sheet) }
-    }
-  }
-}
-
-// How the chosen part of the packet changes their holding of one sheet.
-spec fn is_part_delivered(
-  register: Register,
-  listed: Listed,
-  chosen: Chosen,
-  before: Holdings,
-  after: Holdings,
-  sheet: SheetId,
-) -> Bool {
-  if gets_notice(register, before, chosen, sheet) { return not after.sheets.has(sheet) }
-  is_sent = chosen.has(sheet) and needs(register, before, listed, sheet)
-  after.sheets.has(sheet) == (is_sent or before.sheets.has(sheet))
-    and (after.is_favored(sheet) == before.is_favored(sheet) or not register.retired.has(sheet))
-    and after.of(sheet).drawing
-      == (if is_sent { register.latest.get(sheet) } else { before.of(sheet).drawing })
-    and (after.of(sheet).replaces_construction == before.of(sheet).replaces_construction
-      or (is_for_construction(register, sheet) and not register.retired.has(sheet)))
-}
-
-proof fn part_leaves_the_rest(
-  register: Register,
-  listed: Listed,
-  chosen: Chosen,
-  before: Holdings,
-  after: Holdings,
-) {
-  require every sheet: SheetId {
-    is_part_delivered(register, listed, chosen, before, after, sheet)
-  }
-
-  claim needs_the_rest(register, listed, chosen, before, after)
-  claim every sheet: SheetId { not gets_notice(register, after, chosen, sheet) }
-
-  prove every sheet: SheetId, next: SheetId {
-    if not register.retired.has(sheet) { register.is_replacement(sheet, next) == (next == sheet) }
-  } by {
-    register.replaces_itself(sheet)
-  }
-
-  prove every sheet: SheetId, next: SheetId {
-    if register.is_replacement(sheet, next) and not gets_notice(register, before, chosen, sheet) {
-      if holds_up(register, before, sheet, next) {
-        holds_up(register, after, sheet, next)
-      } else {
-        is_due_meanwhile(register, before, sheet) or not holds_up(register, after, sheet, next)
-      }
-    }
-  }
-
-  prove every sheet, _ in after.sheets {
-    must_wait(register, after, sheet) == must_wait(register, before, sheet)
-  }
-
-  prove every sheet: SheetId {
-    is_due_meanwhile(register, after, sheet)
-      == (is_due_meanwhile(register, before, sheet) and not chosen.has(sheet))
-  }
-
-  prove every sheet: SheetId {
-    is_missing(register, after, listed, sheet)
-      == (is_missing(register, before, listed, sheet) and not chosen.has(sheet))
+    register.descends_from_itself(sheet)
   }
 }
