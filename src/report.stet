@@ -133,7 +133,8 @@ fn candidates(
     }
     :waiting => holdings.sheets.keys()
     :kept_back => if chosen is :all { [] } else { holdings.sheets.keys() }
-    :resent => holdings.latest_recalled.keys().filter(sheet => holdings.sheets.has(sheet))
+    :resent => holdings.latest_recalled.keys()
+      .filter(sheet => { holdings.sheets.get(sheet)?.drawing is not none })
   }
 }
 
