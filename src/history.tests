@@ -96,6 +96,8 @@ test "a distribute line lists its recipient for earlier and later sheets, and te
 test "patterns end at the first to or for, and the recipient is the rest of the line" {
   expect listed_after("{issued}; distribute S1 to Homes for construction to let, # 2")
     == ["Homes for construction to let, # 2: S1"]
+  expect listed_after("{issued}; distribute S1 to Telfor construction")
+    == ["Telfor construction: S1"]
   expect listed_after("release TO A; distribute TO for construction to to") == ["to: TO!"]
 }
 

@@ -94,10 +94,11 @@ fn read_distribute(rest: [Str]) -> Record {
   :distribute(rest[..end], due_from, name.join(" "))
 }
 
-// Invisible characters don't hide those words.
+// Invisible characters don't hide those words, but "for" has to be a whole one.
 fn ends_with_for_construction(words: [Str]) -> Bool {
   visible = names.visible_part(words.join(" "))
-  visible.words().list().last_items(2) == ["for", "construction"]
+  start = visible.strip_suffix("for construction") else return false
+  start.is_empty() or start.ends_with(" ")
 }
 
 fn Keyword.wrong_form(self) -> Mistake { Mistake { message: "expected {@form}" } }
