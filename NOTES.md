@@ -21,47 +21,52 @@
    the rest, and everyone ends up holding just what one plain `update` would have given them.
 9. After `recall *`, its recipients have no rows and get no packets, until a later line sends or
    lists something for them.
-10. Swapping one hyphen for another in a name or a pattern changes only how it's spelled. The
-    hyphens are the plain one, U+2010 to U+2015 and U+2212.
+10. Swapping one hyphen for another in a name or a pattern changes only how it's spelled.
 11. `update` never silently sends a recalled revision in place of an earlier one of the same sheet.
 
 ## Other rules
-- If someone's draft and construction drawing lead to the same draft successor, they're sent it in
-  place of the draft. They keep the construction drawing, and get no notice for it yet.
-- If the history sends an earlier revision after a later one, such as draft C after construction 2,
-  the scheme decides and not the date. Whoever has both holds 2, and nothing is reported.
-- A split retires the sheet's number, so a sheet that's listed among its own successors is refused.
-- A new revision of a withdrawn or split sheet is refused.
-- The names of recipients, sheets and transmittals ignore case and invisible characters, and a
-  recipient's ignores how wide its spaces are. Each is printed as it was first spelled. A revision
-  has to be spelled just as in the scheme, also for a title to be refused as one. Case is by
-  Unicode's default rules, so the Turkish ı doesn't match I.
-- A word of a list counts as beginning with `#` even if invisible characters come before it.
-  Nor do they hide a `for construction` at the end of a `distribute`.
-- Recipients and sheets are listed in the order that they first appear in the history.
-- A transmittal's date has to be a real one. Dates can show that files are in the wrong order, but
-  only the order of the lines affects the replay.
-- A file's dates are compared once it's been read, so a line that's refused in it, or in a file
-  ahead of it, is reported instead. If it's dated before several files, the message names the one
-  that starts latest.
-- New transmittals follow the style of the last logged number that ends in a digit, from the highest
-  with that prefix. If there's none, they start at T-1.
-- A logged transmittal is refused if its number is repeated, it lists a sheet twice, or it has no
-  recipients or no contents. A recall counts as contents, but not as listing a sheet.
+**Names and patterns**
+- Names and patterns ignore case and invisible characters, and a recipient's name ignores how wide
+  its spaces are. Accents count, so `E*` doesn't match É1. Case is by Unicode's default rules, so
+  the Turkish ı doesn't match I.
+- Invisible characters don't hide a `#` at the start of a list's word, or a `for construction` at
+  the end of a `distribute`.
+- A revision has to be spelled just as in the scheme, also for a title to be refused as one.
+- Each `--only` takes one pattern. Spaces around it are ignored, and one with a space inside it is
+  refused. One that begins with a plain hyphen has to be joined to it, as in `--only=-1`.
+
+**Refusals**
+- A transmittal is refused if its number is repeated, its date isn't a real one, it has a sheet
+  twice, or it has no recipients or no contents. A recall counts as contents, but not as a sheet.
 - A recall that's refused for its new recipients is reported at the first one's `to`. Any earlier
   `distribute` or transmittal makes a recipient known, even if it left them nothing.
 - A split, a withdrawal or a notice is refused if no earlier line names its sheet. A sheet is split
-  or withdrawn only once, and never into a sheet that already has been.
-- An old revision of a split or withdrawn sheet may be logged as sent. Its recipients then hold it,
-  and need a notice again.
+  or withdrawn only once, and never into itself or a sheet that already has been.
+- A new revision of a split or withdrawn sheet is refused. An old one may be logged as sent, and its
+  recipients then hold it and need a notice again.
+- A file's dates are compared once it's been read, so a line that's refused in it, or in a file
+  ahead of it, is reported instead. If it's dated before several files, the message names the one
+  that starts latest.
+- A `distribute` or a `recall` is a record, so a history that names no sheet yet needn't be empty.
+
+**Revisions and splits**
+- Dates don't affect the replay. Whoever is sent an earlier revision after a later one, such as
+  draft C after construction 2, still holds the later one, and nothing is reported.
+- If someone's draft and construction drawing lead to the same draft successor, they're sent it in
+  place of the draft. They keep the construction drawing, and get no notice for it yet.
 - Someone who holds a draft of a split sheet, and is sent its last revision for construction while
   they wait, then holds a construction drawing. From then on they wait for draft successors too.
-- If a notice named a successor that was never sent, and that's then split or withdrawn, its
-  recipients get a notice for it too.
+- Someone who's owed a sheet that's then split or withdrawn gets a notice for it too. As a holder
+  is, they're due all of its successors, even one that was recalled. Recalling the split sheet
+  itself ends that.
 - A notice is in favor of the sheets in use that replace its sheet when it's logged. If S1 went into
   S2, and S2 was split again before the notice for S1, it favors S2's successors and not S2.
-- Someone who's still owed a sheet that was then split is due all of its successors, as a holder is,
-  even one that was recalled. Recalling the split sheet itself ends that.
+- With `--only`, a chosen successor goes out even if the split sheet isn't chosen or its notice is
+  kept back. Its holder keeps the split sheet until a later run sends the notice. A split that's
+  waiting still waits, whole, and has no row if its sheet isn't chosen, even if it holds up a chosen
+  one.
+
+**Recalls**
 - Recalling a split sheet doesn't recall its successors. They stay owed if its notice has gone out,
   and listed if the split listed them.
 - A list may send a draft successor of a construction drawing that was recalled, since they no
@@ -69,20 +74,10 @@
   `for construction`.
 - A recall takes the revision that they held then, and counts for ever towards `update`'s warning. A
   split sheet's last revision can be in both that table and the table of what's waiting.
-- A pattern ignores case and invisible characters, even after its `*`. Accents count, so `E*`
-  doesn't match É1.
-- A `distribute` or a `recall` is a record, so a history that names no sheet yet needn't be empty.
-- Each `--only` takes one pattern. Spaces around it are ignored, and one with a space inside it is
-  refused. One that begins with a plain hyphen has to be joined to it, as in `--only=-1`.
-- With `--only`, a chosen split sheet's notice is kept back while its recipient lacks the latest
-  revision of a successor that isn't chosen. Chosen successors still go out. Those notices are
-  listed on standard error, and don't affect the exit code.
-- With `--only`, a chosen successor goes out even if the split sheet isn't chosen. Its holder keeps
-  the split sheet until a later run sends the notice. A split that's waiting still waits, whole.
-  If its sheet isn't chosen it has no row, even if it holds up a chosen sheet.
-- An empty file, or a last line with no line break, gets no warning.
-- A draft that's released after a construction revision is ignored, with no warning. Someone who's
-  listed `for construction`, but holds a draft, is still sent later drafts.
-- A listed sheet has no row until it's due, even if it's a successor of one that they were listed
-  for and never sent.
-- A recipient's name may have a comma, so `to Bo, Cy` is one recipient.
+
+**Output**
+- Recipients and sheets are printed in the order that they first appear in the history.
+- A sheet that's due by a list has a status such as `listed, latest is 2`. A split sheet whose last
+  revision is due meanwhile has one such as `outdated, latest is 2; waiting for S3 (still a draft)`.
+- New transmittals follow the style of the last logged number that ends in a digit, from the highest
+  with that prefix. If there's none, they start at T-1.
