@@ -186,7 +186,8 @@ spec fn is_delivered(
       or (is_for_construction(register, sheet) and not register.retired.has(sheet)))
 }
 
-proof fn delivery_leaves_the_rest(
+// What was waiting still is, and nothing else has started to.
+proof fn delivery_keeps_waits(
   register: Register,
   listed: Listed,
   chosen: Chosen,
@@ -194,11 +195,12 @@ proof fn delivery_leaves_the_rest(
   after: Holdings,
 ) {
   require every sheet: SheetId { is_delivered(register, listed, chosen, before, after, sheet) }
-
-  claim needs_the_rest(register, listed, chosen, before, after)
-  claim every sheet: SheetId { not gets_notice(register, after, chosen, sheet) }
   claim every sheet: SheetId {
-    must_wait(register, after, sheet) == must_wait(register, before, sheet)
+    if must_wait(register, before, sheet) { must_wait(register, after, sheet) }
+  }
+
+  claim every sheet: SheetId {
+    if must_wait(register, after, sheet) { must_wait(register, before, sheet) }
   }
 
   prove every sheet: SheetId, next: SheetId {
@@ -217,9 +219,25 @@ proof fn delivery_leaves_the_rest(
       }
     }
   }
+}
 
-  prove every sheet: SheetId {
-    must_wait(register, after, sheet) == must_wait(register, before, sheet)
+proof fn delivery_leaves_the_rest(
+  register: Register,
+  listed: Listed,
+  chosen: Chosen,
+  before: Holdings,
+  after: Holdings,
+) {
+  require every sheet: SheetId { is_delivered(register, listed, chosen, before, after, sheet) }
+
+  claim needs_the_rest(register, listed, chosen, before, after)
+  claim every sheet: SheetId { not gets_notice(register, after, chosen, sheet) }
+
+  delivery_keeps_waits(register, listed, chosen, before, after)
+  prove every sheet: SheetId, next: SheetId {
+    if not register.retired.has(sheet) { register.is_replacement(sheet, next) == (next == sheet) }
+  } by {
+    register.replaces_itself(sheet)
   }
 
   prove every sheet: SheetId {
@@ -248,6 +266,7 @@ proof fn delivery_settles(register: Register, listed: Listed, before: Holdings, 
     not needs(register, after, listed, sheet) and not needs_notice(register, after, sheet)
   }
 
+  delivery_keeps_waits(register, listed, :all, before, after)
   delivery_leaves_the_rest(register, listed, :all, before, after)
   prove every sheet: SheetId {
     if not register.retired.has(sheet) { register.is_replacement(sheet, sheet) }
